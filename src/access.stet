@@ -1,0 +1,52 @@
+// Who is calling. A handler's first parameter is one of the callers below, which says who may use
+// its route. The roles aren't ranks: none has another's powers.
+import error
+import settings
+import server/auth
+import server/config
+import server/http { SignedIn }
+import server/verbs { NoDatabase }
+
+type Role = student | staff | coordinator
+
+// The operator sets these tokens, so that staff have no way to make themselves a coordinator.
+pub type Officials { staff: config.Tokens, coordinators: config.Tokens }
+
+pub fn Officials.from_settings() -> Officials {
+  staff = config.tokens_from_env("STAFF_TOKENS")
+  coordinators = config.tokens_from_env("COORDINATOR_TOKENS")
+  if staff.overlaps(coordinators) {
+    fail settings.invalid("COORDINATOR_TOKENS", "shares a token with STAFF_TOKENS")
+  }
+
+  Officials { staff, coordinators }
+}
+
+pub fn sign_in(officials: Officials, request: http.SignInRequest) -> auth.SignIn<Text> {
+  if auth.verify_token(request.bearer(), officials.staff) is some(proof) {
+    return as_official(proof, :staff)
+  }
+
+  as_official(auth.verify_token(request.bearer(), officials.coordinators), :coordinator)
+}
+
+// An official's id has a colon, which no student's can, so one is never taken for the other.
+fn as_official(proof: auth.Proof?, role: Role) -> auth.SignIn<Text> {
+  auth.by_proof_lookup(proof, it => :found("{role.name}:{it.id}", Int(role)))
+}
+
+fn admit_only(caller: SignedIn<Text>, roles: [Role]) {
+  if not roles.any(role => Int(role) == caller.role) {
+    fail error.forbidden("your role can't do this", code: "wrong_role")
+  }
+}
+
+pub check Staff { pub caller: SignedIn<Text> }
+
+pub Staff is verbs.Caller<Text> {
+  checks = ["staff"]
+  fn admit(take by: SignedIn<Text>, _given: (), edit _tx: NoDatabase) -> Staff {
+    admit_only(by, [:staff])
+    Staff { caller: by }
+  }
+}

@@ -1,0 +1,35 @@
+// What the scenes share. They run the real server on a simulated network, disk and clock.
+import json
+import server/scenarios { Reply, TestClient, as_user }
+import ./main
+
+pub const staff_token = "staff-token-0123456789"
+const coordinator_token = "coordinator-token-0123456789"
+
+pub const official_tokens: [Str] = [
+  "STAFF_TOKENS=sam:{staff_token}",
+  "COORDINATOR_TOKENS=cleo:{coordinator_token}",
+]
+
+pub fn with_server(scene: fn()) { scenarios.run(main.main, settings: official_tokens, scene) }
+
+pub fn bearer(name: Str, token: Str) -> TestClient {
+  as_user(name).with_header("authorization", "Bearer {token}")
+}
+
+pub fn staff() -> TestClient { bearer("sam", staff_token) }
+pub fn coordinator() -> TestClient { bearer("cleo", coordinator_token) }
+
+// A refusal's status and code, as in "409 suite_taken", or just the status of a success.
+pub fn outcome(reply: Reply) -> Text {
+  if reply.status() < 300 {
+    "{reply.status()}"
+  } else {
+    "{reply.status()} {reply.text_at("error")}"
+  }
+}
+
+pub fn put_suite(id: Str, beds: Int, accessible: Bool = false) -> Reply {
+  body = json.object().put("name", "Suite {id}").put("beds", beds).put("accessible", accessible)
+  staff().put("/suites/{id}", body.finish())
+}
