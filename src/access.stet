@@ -1,11 +1,13 @@
 // Who is calling. A handler's first parameter is one of the callers below, which says who may use
 // its route. The roles aren't ranks: none has another's powers.
+import codec
 import error
 import settings
 import server/auth
 import server/config
 import server/http { SignedIn }
 import server/verbs { NoDatabase }
+import ./state { database }
 
 type Role = student | staff | coordinator
 
@@ -27,11 +29,19 @@ pub fn sign_in(officials: Officials, request: http.SignInRequest) -> auth.SignIn
     return as_official(proof, :staff)
   }
 
-  as_official(auth.verify_token(request.bearer(), officials.coordinators), :coordinator)
+  if auth.verify_token(request.bearer(), officials.coordinators) is some(proof) {
+    return as_official(proof, :coordinator)
+  }
+
+  auth.by_hash(request.bearer(), hash => {
+    (id, _) =
+      database.state().students.find(it => it.token_hash, codec.hex(hash)) else return :unknown
+    :found(id, Int(Role.student))
+  })
 }
 
 // An official's id has a colon, which no student's can, so one is never taken for the other.
-fn as_official(proof: auth.Proof?, role: Role) -> auth.SignIn<Text> {
+fn as_official(proof: auth.Proof, role: Role) -> auth.SignIn<Text> {
   auth.by_proof_lookup(proof, it => :found("{role.name}:{it.id}", Int(role)))
 }
 
@@ -48,5 +58,26 @@ pub Staff is verbs.Caller<Text> {
   fn admit(take by: SignedIn<Text>, _given: (), edit _tx: NoDatabase) -> Staff {
     admit_only(by, [:staff])
     Staff { caller: by }
+  }
+}
+
+pub check Student { pub caller: SignedIn<Text> }
+
+pub Student is verbs.Caller<Text> {
+  checks = ["student"]
+  fn admit(take by: SignedIn<Text>, _given: (), edit _tx: NoDatabase) -> Student {
+    admit_only(by, [:student])
+    Student { caller: by }
+  }
+}
+
+// Staff or a coordinator.
+pub check Official { pub caller: SignedIn<Text> }
+
+pub Official is verbs.Caller<Text> {
+  checks = ["official"]
+  fn admit(take by: SignedIn<Text>, _given: (), edit _tx: NoDatabase) -> Official {
+    admit_only(by, [:staff, :coordinator])
+    Official { caller: by }
   }
 }

@@ -33,3 +33,8 @@ pub fn put_suite(id: Str, beds: Int, accessible: Bool = false) -> Reply {
   body = json.object().put("name", "Suite {id}").put("beds", beds).put("accessible", accessible)
   staff().put("/suites/{id}", body.finish())
 }
+
+pub fn enroll(id: Str) -> TestClient {
+  body = json.object().put("id", id).put("name", "Student {id}").finish()
+  bearer(id, staff().post("/students", body).text_at("token"))
+}

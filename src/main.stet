@@ -8,10 +8,12 @@ import server/http
 import server/saved_state
 import ./access
 import ./state { database }
+import ./students
 import ./suites
 
 fn add_routes(edit router: http.Router<Text>) {
   suites.add_routes(edit router)
+  students.add_routes(edit router)
   router.health("/healthz", () => true)
 }
 

@@ -1,0 +1,63 @@
+// Staff enroll students, and each student gets a token to sign in with.
+import codec
+import error
+import json { Json }
+import server/auth
+import server/http { Created, Reply, Request, Response, SignedIn }
+import server/verbs { Verbs }
+import ./access { Official, Staff, Student }
+import ./paging { Listing, listing, Wanted }
+import ./state { database, Enrollment, Id, Name }
+
+pub fn add_routes(edit router: http.Router<Text>) {
+  router.write("POST /students", add)
+  router.read("GET /students", list)
+  router.write("POST /students/:id/token", reissue_token)
+  router.read("GET /me", show_me)
+  router.write("POST /me/token", replace_own_token)
+}
+
+data NewStudent is Json { id: Id, name: Name }
+data StudentView is Json { id: Text, name: Text }
+
+fn add(staff: Staff, request: Request, new: NewStudent) -> Response {
+  token = auth.new_token()
+  database.write(request, staff.caller, (state, _) => {
+    if state.students.has(new.id) {
+      fail error.conflict("a student already has that id", code: "id_taken")
+    }
+
+    state.students.insert(new.id, Enrollment { name: new.name, token_hash: codec.hex(token.hash) })
+    Created(StudentView { id: new.id, name: new.name }).respond().with_token("token", token)
+  })
+}
+
+fn list(_: Official, request: Request, wanted: Wanted) -> Listing<StudentView> {
+  database.read(request, state => {
+    rows = state.students.all()
+    listing(rows.page(wanted.from, wanted.limit, (id, row) => StudentView { id, name: row.name }))
+  })
+}
+
+fn show_me(student: Student, request: Request) -> StudentView {
+  id = copy student.caller.id
+  database.read(request, state => StudentView { id, name: state.name_of(id) })
+}
+
+fn reissue_token(staff: Staff, request: Request, id: Str) -> Response {
+  replace_token(staff.caller, request, id)
+}
+
+fn replace_own_token(student: Student, request: Request) -> Response {
+  replace_token(student.caller, request, student.caller.id)
+}
+
+fn replace_token(caller: SignedIn<Text>, request: Request, id: Str) -> Response {
+  token = auth.new_token()
+  database.write(request, caller, (state, tx) => {
+    tx.allow_when_full()  // A stolen token has to be stopped even then.
+    is_enrolled = state.students.update(id, row => { row.token_hash = codec.hex(token.hash) })
+    if not is_enrolled { fail error.not_found() }
+    http.json_of(200, StudentView { id, name: state.name_of(id) }).with_token("token", token)
+  })
+}

@@ -1,0 +1,45 @@
+import server/scenarios { count_writes_containing }
+import ./campus { bearer, coordinator, enroll, outcome, staff, with_server }
+
+with scenarios
+
+test "a student signs in with the token from their enrollment, which isn't stored" {
+  with_server(() => {
+    token = staff().post("/students", `{"id":"ann","name":"Ann Lee"}`).text_at("token")
+    expect bearer("ann", token).get("/me").text_at("name") == "Ann Lee"
+    expect count_writes_containing("Ann Lee") > 0 and count_writes_containing(token) == 0
+  })
+}
+
+test "an id belongs to one student, and can't be an official's" {
+  with_server(() => {
+    _ = enroll("ann")
+    expect outcome(staff().post("/students", `{"id":"ann","name":"Ann"}`)) == "409 id_taken"
+    for id in ["Ann", "staff:sam", ""] {
+      expect staff().post("/students", `{"name":"Ann","id":"` + id + `"}`).status() == 400
+    }
+  })
+}
+
+test "a new token ends the old one, whether the student or staff asked for it" {
+  with_server(() => {
+    first = enroll("ann")
+    second = bearer("ann", first.post("/me/token", "").text_at("token"))
+    expect first.get("/me").status() == 401 and second.get("/me").status() == 200
+
+    third = bearer("ann", staff().post("/students/ann/token", "").text_at("token"))
+    expect second.get("/me").status() == 401 and third.get("/me").status() == 200
+    expect staff().post("/students/nobody/token", "").status() == 404
+  })
+}
+
+test "officials list the students in pages" {
+  with_server(() => {
+    for id in ["cy", "ann", "bo"] { _ = enroll(id) }
+    first = coordinator().get("/students?limit=2")
+    expect first.text_at("items.0.id") == "ann" and first.int_at("items.size") == 2
+
+    last = staff().get("/students?limit=2&from={first.text_at("next")}")
+    expect last.body == `{"items":[{"id":"cy","name":"Student cy"}],"next":null}`
+  })
+}
