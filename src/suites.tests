@@ -1,5 +1,5 @@
 import server/scenarios { anonymous, kill, start }
-import ./campus { bearer, coordinator, outcome, put_suite, with_server }
+import ./campus { bearer, coordinator, enroll, outcome, put_suite, staff, with_server }
 
 with scenarios
 
@@ -27,5 +27,16 @@ test "only staff enter suites" {
     expect outcome(coordinator().put("/suites/elm", body)) == "403 wrong_role"
     expect anonymous().put("/suites/elm", body).status() == 401
     expect bearer("eve", "a-token-that-was-never-issued").put("/suites/elm", body).status() == 401
+  })
+}
+
+test "a student sees the suites that staff haven't removed" {
+  with_server(() => {
+    for id in ["elm", "oak"] { expect put_suite(id, 2).status() == 201 }
+    expect staff().delete("/suites/elm").status() == 204
+    expect staff().delete("/suites/elm").status() == 404
+
+    listed = enroll("ann").get("/suites")
+    expect listed.int_at("items.size") == 1 and listed.text_at("items.0.name") == "Suite oak"
   })
 }
