@@ -1,7 +1,9 @@
 // What the scenes share. They run the real server on a simulated network, disk and clock.
 import json
+import time
 import server/scenarios { Reply, TestClient, as_user }
 import ./main
+import ./schedule { Schedule }
 
 pub const staff_token = "staff-token-0123456789"
 const coordinator_token = "coordinator-token-0123456789"
@@ -38,3 +40,21 @@ pub fn enroll(id: Str) -> TestClient {
   body = json.object().put("id", id).put("name", "Student {id}").finish()
   bearer(id, staff().post("/students", body).text_at("token"))
 }
+
+// Midnight at the start of that day. A scene begins on March 1.
+pub fn march(day: Int) -> Moment {
+  time.parse("2027-03-{day.zero_pad(2)}T00:00:00Z") else panic("March has no such day")
+}
+
+pub fn usual_schedule() -> Schedule {
+  Schedule {
+    groups_due: march(2),
+    picking_opens: march(3),
+    turn_seconds: 600,
+    swaps_open: march(4),
+    closes: march(9),
+    accessible_cutoff: march(6),
+  }
+}
+
+pub fn put_schedule(new: Schedule) -> Reply { staff().put("/schedule", json.encode(new)) }

@@ -2,6 +2,7 @@
 import error
 import server/saved_state { Tx }
 import server/store
+import ./schedule { Schedule }
 
 const id_letters = ascii_set("abcdefghijklmnopqrstuvwxyz0123456789-_")
 
@@ -28,6 +29,7 @@ pub data Suite { name: Name, beds: Beds, accessible: Bool }
 pub type State {
   pub students: store.Table<Text, Enrollment, store.InMemory, EnrollmentIndexes> = store.Table(),
   pub suites: store.Table<Text, Suite> = store.Table(),
+  pub schedule: Schedule? = none,
 }
 
 pub State is store.Tables
