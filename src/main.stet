@@ -7,6 +7,7 @@ import server/config
 import server/http
 import server/saved_state
 import ./access
+import ./groups
 import ./scheduling
 import ./state { database }
 import ./students
@@ -16,6 +17,7 @@ fn add_routes(edit router: http.Router<Text>) {
   suites.add_routes(edit router)
   students.add_routes(edit router)
   scheduling.add_routes(edit router)
+  groups.add_routes(edit router)
   router.health("/healthz", () => true)
 }
 

@@ -1,4 +1,6 @@
 // The stored data. Each change is synced to disk before its response is sent.
+part rules
+
 import error
 import server/saved_state { Tx }
 import server/store
@@ -26,28 +28,38 @@ pub type Beds = Int where 1 <= it <= max_beds
 // `accessible` means that at least one of its rooms is.
 pub data Suite { name: Name, beds: Beds, accessible: Bool }
 
+pub data Group {}
+
+// A student has at most one of these, since they're its key.
+pub data Membership { group: Text }
+pub data MembershipIndexes { group: store.Index<Text> }
+
+pub MembershipIndexes is store.Indexes<Text, Membership> {
+  fn add_keys(edit self, _student: Text, row: Membership) { @group.add(row.group) }
+}
+
 pub type State {
   pub students: store.Table<Text, Enrollment, store.InMemory, EnrollmentIndexes> = store.Table(),
   pub suites: store.Table<Text, Suite> = store.Table(),
   pub schedule: Schedule? = none,
+  pub groups: store.Table<Text, Group> = store.Table(),
+  pub memberships: store.Table<Text, Membership, store.InMemory, MembershipIndexes> = store.Table(),
 }
 
 pub State is store.Tables
 
 pub const database = saved_state.Database<State>.new()
 
-pub State is saved_state.Stored {
-  fn rules(_before: State, _after: State, edit _tx: Tx) {}
-
-  // A token may be replaced while a request that used it is still running.
-  fn check_caller(self, user: saved_state.AppUser, _now: Moment) {
-    hash = user.key_hash else return
-    if @students.get(user.id)?.token_hash != hash {
-      fail error.new(401, "that token has been replaced", code: "token_replaced")
-    }
-  }
-}
-
 pub fn State.name_of(self, student: Str) -> Text {
   @students.get(student)?.name else panic("students are never removed")
+}
+
+pub fn State.group(self, id: Str) -> Group {
+  @groups.get(id) else panic("a group lasts as long as anything refers to it")
+}
+
+pub fn State.size_of(self, group: Str) -> Int { @memberships.count_by(it => it.group, group) }
+
+pub fn State.members_of(self, group: Str) -> List<Text> {
+  @memberships.all_with_key(it => it.group, group).keys()
 }

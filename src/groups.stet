@@ -1,0 +1,68 @@
+// Students form groups. A group has no leader, so any member may act for it.
+import error
+import json { Json }
+import server/http { Created, Reply, Request, Response }
+import server/verbs { Verbs }
+import ./access { Staff, Student }
+import ./paging { Listing, listing, Wanted }
+import ./state { database, Group, Membership, State }
+
+pub fn add_routes(edit router: http.Router<Text>) {
+  router.read("GET /groups", list)
+  router.write("POST /group", start_own)
+  router.read("GET /group", show_own)
+  router.write("DELETE /group", leave_own)
+}
+
+// Returns the id of the student's group, and the group.
+pub fn group_of(state: State, student: Str) -> (Text, Group) {
+  membership = state.memberships.get(student)
+    else fail error.new(404, "you aren't in a group", code: "no_group")
+  (copy membership.group, state.group(membership.group))
+}
+
+pub fn check_has_no_group(state: State, student: Str) {
+  if state.memberships.has(student) {
+    fail error.conflict("you're already in a group", code: "already_in_group")
+  }
+}
+
+pub data MemberView { id: Text, name: Text }
+pub data GroupView { id: Text, members: List<MemberView> }
+pub GroupView is Json { writes_null = true }
+
+// Only for staff, the group's members, and those whom it has invited.
+pub fn view(state: State, id: Str) -> GroupView {
+  members =
+    state.members_of(id).map(member => MemberView { id: member, name: state.name_of(member) })
+  GroupView { id, members }
+}
+
+fn list(_: Staff, request: Request, wanted: Wanted) -> Listing<GroupView> {
+  database.read(request, state => {
+    listing(state.groups.all().page(wanted.from, wanted.limit, (id, _) => view(state, id)))
+  })
+}
+
+fn show_own(student: Student, request: Request) -> GroupView {
+  database.read(request, state => view(state, group_of(state, student.caller.id).0))
+}
+
+fn start_own(student: Student, request: Request) -> Response {
+  database.write(request, student.caller, (state, tx) => {
+    check_has_no_group(state, tx.user_id)
+    id = tx.new_id()
+    state.groups.insert(id, Group {})
+    state.memberships.insert(tx.user_id, Membership { group: id })
+    Created(view(state, id)).respond()
+  })
+}
+
+fn leave_own(student: Student, request: Request) -> Response {
+  database.write(request, student.caller, (state, tx) => {
+    (id, _) = group_of(state, tx.user_id)
+    state.memberships.remove(tx.user_id)
+    if state.size_of(id) == 0 { state.groups.remove(id) }
+    http.empty(204)
+  })
+}

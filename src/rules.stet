@@ -1,0 +1,29 @@
+// What every change to the stored data has to obey, whichever route makes it. Each rule is proved
+// for every route, and is tested again before a change is saved. They don't call the routes'
+// helpers, so that one slip can't get past both.
+part of state
+
+pub State is saved_state.Stored {
+  fn rules(before: State, after: State, edit tx: Tx) {
+    // A new table won't compile until it's listed here.
+    State { students: _, suites: _, schedule: _, groups: _, memberships: _ } = after
+
+    consent = tx.keeps_rule(
+      "nobody joins or leaves a group without agreeing",
+      moves_are_agreed(before, after, tx.user_id),
+    )
+    proved require consent
+  }
+
+  // A token may be replaced while a request that used it is still running.
+  fn check_caller(self, user: saved_state.AppUser, _now: Moment) {
+    hash = user.key_hash else return
+    if @students.get(user.id)?.token_hash != hash {
+      fail error.new(401, "that token has been replaced", code: "token_replaced")
+    }
+  }
+}
+
+fn moves_are_agreed(before: State, after: State, caller: Str) -> Bool {
+  after.memberships.all_changes(before.memberships, (student, _, _) => student == caller)
+}

@@ -1,0 +1,33 @@
+// These tests break each rule in rules.stet on purpose. The routes never do, so nothing else would
+// notice if a rule were weakened.
+
+fn State.join(edit self, student: Str, group: Str) {
+  @memberships.put(student, Membership { group })
+}
+
+// Ann and Bo are in the group "pair", and Cy is alone in "solo".
+fn sample() -> State {
+  var state = State {}
+  for group in ["pair", "solo"] { state.groups.put(group, Group {}) }
+  for (student, group) in [("ann", "pair"), ("bo", "pair"), ("cy", "solo")] {
+    state.join(student, group)
+  }
+
+  state
+}
+
+// The name of the first rule that the edit breaks, or "" if it breaks none.
+fn broken_rule(before: State, caller: Str, make_edit: fn(edit State)) -> Text {
+  var after = copy before, tx = saved_state.fake_tx(caller, Moment.epoch())
+  make_edit(edit after)
+  saved_state.run_rules(before, after, edit tx)
+  if tx.broken_rule is some(rule) { "{rule}" } else { "" }
+}
+
+test "nobody joins or leaves a group without agreeing" {
+  rule = "nobody joins or leaves a group without agreeing"
+  expect broken_rule(sample(), "di", state => state.join("di", "pair")) == ""
+  expect broken_rule(sample(), "ann", state => state.join("di", "pair")) == rule
+  expect broken_rule(sample(), "ann", state => state.join("cy", "pair")) == rule
+  expect broken_rule(sample(), "ann", state => state.memberships.remove("bo")) == rule
+}
