@@ -58,3 +58,28 @@ pub fn usual_schedule() -> Schedule {
 }
 
 pub fn put_schedule(new: Schedule) -> Reply { staff().put("/schedule", json.encode(new)) }
+
+pub fn send_invitation(member: TestClient, invitee: Str) -> Reply {
+  member.post("/group/invitations", json.object().put("student", invitee).finish())
+}
+
+pub fn join(invitee: TestClient, group: Str) -> Reply {
+  invitee.post("/invitations/{group}/accept", "")
+}
+
+// Returns the id of a new group of these students.
+pub fn form_group(students: [TestClient]) -> Text {
+  group = students[0].post("/group", "").text_at("id")
+  for student in students[1..] {
+    expect send_invitation(students[0], student.name).status() == 201
+    expect join(student, group).status() == 200
+  }
+
+  group
+}
+
+// The ids of everyone in the student's group.
+pub fn members(student: TestClient) -> List<Text> {
+  group = student.get("/group")
+  List.filled_by(Size(group.int_at("members.size")), i => group.text_at("members.{i}.id"))
+}

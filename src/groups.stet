@@ -62,6 +62,7 @@ fn leave_own(student: Student, request: Request) -> Response {
   database.write(request, student.caller, (state, tx) => {
     (id, _) = group_of(state, tx.user_id)
     state.memberships.remove(tx.user_id)
+    state.remove_invitations(id, invitation => invitation.invited_by == tx.user_id)
     if state.size_of(id) == 0 { state.groups.remove(id) }
     http.empty(204)
   })

@@ -8,6 +8,7 @@ import server/http
 import server/saved_state
 import ./access
 import ./groups
+import ./invitations
 import ./scheduling
 import ./state { database }
 import ./students
@@ -18,6 +19,7 @@ fn add_routes(edit router: http.Router<Text>) {
   students.add_routes(edit router)
   scheduling.add_routes(edit router)
   groups.add_routes(edit router)
+  invitations.add_routes(edit router)
   router.health("/healthz", () => true)
 }
 

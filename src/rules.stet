@@ -6,13 +6,19 @@ part of state
 pub State is saved_state.Stored {
   fn rules(before: State, after: State, edit tx: Tx) {
     // A new table won't compile until it's listed here.
-    State { students: _, suites: _, schedule: _, groups: _, memberships: _ } = after
+    State { students: _, suites: _, schedule: _, groups: _, memberships: _, invitations: _ } = after
 
     consent = tx.keeps_rule(
       "nobody joins or leaves a group without agreeing",
       moves_are_agreed(before, after, tx.user_id),
     )
     proved require consent
+
+    invited = tx.keeps_rule(
+      "nobody gets into a group uninvited",
+      joiners_are_invited(before, after, tx.now),
+    )
+    proved require invited
   }
 
   // A token may be replaced while a request that used it is still running.
@@ -26,4 +32,12 @@ pub State is saved_state.Stored {
 
 fn moves_are_agreed(before: State, after: State, caller: Str) -> Bool {
   after.memberships.all_changes(before.memberships, (student, _, _) => student == caller)
+}
+
+fn joiners_are_invited(before: State, after: State, now: Moment) -> Bool {
+  after.memberships.all_changes(before.memberships, (student, _, new) => {
+    group = new?.group else return true
+    is_founder = not before.groups.has(group)
+    is_founder or (before.invitations.get((student, group)) is some(it) and now < it.expires)
+  })
 }

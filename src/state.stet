@@ -38,12 +38,22 @@ pub MembershipIndexes is store.Indexes<Text, Membership> {
   fn add_keys(edit self, _student: Text, row: Membership) { @group.add(row.group) }
 }
 
+// Its key is the student who is invited, and the group.
+pub data Invitation { invited_by: Text, expires: Moment }
+pub data InvitationIndexes { group: store.Index<Text> }
+
+pub InvitationIndexes is store.Indexes<(Text, Text), Invitation> {
+  fn add_keys(edit self, key: (Text, Text), _row: Invitation) { @group.add(key.1) }
+}
+
 pub type State {
   pub students: store.Table<Text, Enrollment, store.InMemory, EnrollmentIndexes> = store.Table(),
   pub suites: store.Table<Text, Suite> = store.Table(),
   pub schedule: Schedule? = none,
   pub groups: store.Table<Text, Group> = store.Table(),
   pub memberships: store.Table<Text, Membership, store.InMemory, MembershipIndexes> = store.Table(),
+  pub invitations: store.Table<(Text, Text), Invitation, store.InMemory, InvitationIndexes> =
+    store.Table(),
 }
 
 pub State is store.Tables
@@ -62,4 +72,10 @@ pub fn State.size_of(self, group: Str) -> Int { @memberships.count_by(it => it.g
 
 pub fn State.members_of(self, group: Str) -> List<Text> {
   @memberships.all_with_key(it => it.group, group).keys()
+}
+
+pub fn State.remove_invitations(edit self, group: Str, has_ended: fn(Invitation) -> Bool) {
+  for (key, invitation) in @invitations.all_with_key(it => it.group, group).to_list() {
+    if has_ended(invitation) { @invitations.remove(key) }
+  }
 }

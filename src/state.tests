@@ -1,11 +1,13 @@
 // These tests break each rule in rules.stet on purpose. The routes never do, so nothing else would
 // notice if a rule were weakened.
 
+fn at(seconds: Int) -> Moment { Moment.from_seconds(seconds) }
+
 fn State.join(edit self, student: Str, group: Str) {
   @memberships.put(student, Membership { group })
 }
 
-// Ann and Bo are in the group "pair", and Cy is alone in "solo".
+// Ann and Bo are in the group "pair", and Cy is alone in "solo". Di is invited to "pair".
 fn sample() -> State {
   var state = State {}
   for group in ["pair", "solo"] { state.groups.put(group, Group {}) }
@@ -13,12 +15,13 @@ fn sample() -> State {
     state.join(student, group)
   }
 
+  state.invitations.put(("di", "pair"), Invitation { invited_by: "ann", expires: at(50) })
   state
 }
 
 // The name of the first rule that the edit breaks, or "" if it breaks none.
-fn broken_rule(before: State, caller: Str, make_edit: fn(edit State)) -> Text {
-  var after = copy before, tx = saved_state.fake_tx(caller, Moment.epoch())
+fn broken_rule(before: State, caller: Str, make_edit: fn(edit State), now: Int = 0) -> Text {
+  var after = copy before, tx = saved_state.fake_tx(caller, at(now))
   make_edit(edit after)
   saved_state.run_rules(before, after, edit tx)
   if tx.broken_rule is some(rule) { "{rule}" } else { "" }
@@ -30,4 +33,11 @@ test "nobody joins or leaves a group without agreeing" {
   expect broken_rule(sample(), "ann", state => state.join("di", "pair")) == rule
   expect broken_rule(sample(), "ann", state => state.join("cy", "pair")) == rule
   expect broken_rule(sample(), "ann", state => state.memberships.remove("bo")) == rule
+}
+
+test "nobody gets into a group uninvited" {
+  rule = "nobody gets into a group uninvited"
+  expect broken_rule(sample(), "di", state => state.join("di", "solo")) == rule
+  expect broken_rule(sample(), "di", state => state.join("di", "pair"), now: 49) == ""
+  expect broken_rule(sample(), "di", state => state.join("di", "pair"), now: 50) == rule
 }

@@ -1,0 +1,77 @@
+import tasks
+import server/scenarios { move_clock }
+import ./campus { enroll, form_group, join, members, outcome, send_invitation, with_server }
+
+with scenarios
+
+test "an invited student joins only by accepting, and can use an invitation once" {
+  with_server(() => {
+    (ann, bo, cy) = (enroll("ann"), enroll("bo"), enroll("cy"))
+    group = form_group([ann])
+    expect send_invitation(ann, "bo").status() == 201
+    expect members(ann) == ["ann"]
+    expect ann.get("/group/invitations").text_at("items.0.student") == "bo"
+    expect bo.get("/invitations").text_at("items.0.members.0.id") == "ann"
+    expect outcome(join(cy, group)) == "404 no_invitation"
+
+    expect join(bo, group).status() == 200
+    expect members(ann) == ["ann", "bo"]
+    expect outcome(send_invitation(ann, "bo")) == "409 already_member"
+    expect outcome(send_invitation(ann, "nobody")) == "404 no_student"
+    expect bo.delete("/group").status() == 204
+    expect outcome(join(bo, group)) == "404 no_invitation"
+  })
+}
+
+type Ending = declined | withdrawn | inviter_left | expired
+
+test "an invitation can end before it's accepted" {
+  ending = each(Ending.all)
+  with_server(() => {
+    (ann, bo, cy) = (enroll("ann"), enroll("bo"), enroll("cy"))
+    group = form_group([ann, bo])
+    expect send_invitation(ann, "cy").status() == 201
+    move_clock(72h - 1m)
+    expect cy.get("/invitations").int_at("items.size") == 1
+
+    match ending {
+      :declined => expect cy.post("/invitations/{group}/decline", "").status() == 204
+      :withdrawn => expect bo.delete("/group/invitations/cy").status() == 204
+      :inviter_left => expect ann.delete("/group").status() == 204
+      :expired => move_clock(1m)
+    }
+
+    expect cy.get("/invitations").int_at("items.size") == 0
+    expect bo.get("/group/invitations").int_at("items.size") == 0
+    expect outcome(join(cy, group)) == "404 no_invitation"
+  })
+}
+
+test "a student who accepts two invitations at once joins one group, and keeps the other invitation" {
+  with_server(() => {
+    hosts = [enroll("ann"), enroll("bo")]
+    cy = enroll("cy")
+    ids = hosts.map(host => form_group([host]))
+    for host in hosts { expect send_invitation(host, "cy").status() == 201 }
+
+    outcomes = simulate(only: [], () => tasks.map_index(2, i => outcome(join(cy, ids[i]))))
+    expect outcomes.sorted() == ["200", "409 already_in_group"]
+    expect hosts.count(host => members(host).has("cy")) == 1
+    expect cy.get("/invitations").int_at("items.size") == 1
+  })
+}
+
+test "a group has at most 100 live invitations and 50 members" {
+  set_time_limit(120s)
+  with_server(() => {
+    ann = enroll("ann")
+    group = form_group([ann])
+    others = List.filled_by(101, i => enroll("s{i}"))
+    for other in others[..100] { expect send_invitation(ann, other.name).status() == 201 }
+    expect outcome(send_invitation(ann, "s100")) == "409 too_many"
+    expect send_invitation(ann, "s0").status() == 201
+
+    for other in others[..49] { expect join(other, group).status() == 200 }
+    expect outcome(join(others[49], group)) == "409 group_full"
+  })
+}
