@@ -1,7 +1,7 @@
 // What the scenes share. They run the real server on a simulated network, disk and clock.
 import json
 import time
-import server/scenarios { Reply, TestClient, as_user }
+import server/scenarios { Reply, TestClient, as_user, checkpoint, move_clock }
 import ./main
 import ./schedule { Schedule }
 
@@ -82,4 +82,13 @@ pub fn form_group(students: [TestClient]) -> Text {
 pub fn members(student: TestClient) -> List<Text> {
   group = student.get("/group")
   List.filled_by(Size(group.int_at("members.size")), i => group.text_at("members.{i}.id"))
+}
+
+pub fn go_to(moment: Moment) { move_clock(moment - Moment.from_ms(checkpoint().at)) }
+
+// Sets the usual schedule, and draws as soon as that allows.
+pub fn draw_lottery() {
+  expect put_schedule(usual_schedule()).status() == 200
+  go_to(march(2))
+  expect staff().post("/lottery", "").status() == 201
 }

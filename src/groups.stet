@@ -28,14 +28,15 @@ pub fn check_has_no_group(state: State, student: Str) {
 }
 
 pub data MemberView { id: Text, name: Text }
-pub data GroupView { id: Text, members: List<MemberView> }
+pub data GroupView { id: Text, members: List<MemberView>, number: Int?, turn_starts: Moment? }
 pub GroupView is Json { writes_null = true }
 
 // Only for staff, the group's members, and those whom it has invited.
 pub fn view(state: State, id: Str) -> GroupView {
   members =
     state.members_of(id).map(member => MemberView { id: member, name: state.name_of(member) })
-  GroupView { id, members }
+  group = state.group(id)
+  GroupView { id, members, number: group.number, turn_starts: state.turn_starts(group) }
 }
 
 fn list(_: Staff, request: Request, wanted: Wanted) -> Listing<GroupView> {

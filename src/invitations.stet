@@ -6,7 +6,7 @@ import server/verbs { Verbs }
 import ./access { Student }
 import ./groups { group_of, MemberView }
 import ./paging { Listing, listing, Wanted }
-import ./state { database, Id, Invitation, max_beds, Membership, State }
+import ./state { database, Group, Id, Invitation, max_beds, Membership, State }
 
 pub fn add_routes(edit router: http.Router<Text>) {
   router.write("POST /group/invitations", invite)
@@ -20,7 +20,9 @@ pub fn add_routes(edit router: http.Router<Text>) {
 const lifetime = 72h
 const max_per_group = 100
 
-fn is_live(invitation: Invitation, now: Moment) -> Bool { now < invitation.expires }
+fn is_live(invitation: Invitation, group: Group, now: Moment) -> Bool {
+  now < invitation.expires and group.takes_members()
+}
 
 data NewInvitation is Json { student: Id }
 data Sent is Json { student: Text, invited_by: Text, expires: Moment }
@@ -33,7 +35,11 @@ fn sent_to(student: Str, invitation: Invitation) -> Sent {
 // Inviting someone again replaces their invitation with a fresh one.
 fn invite(student: Student, request: Request, new: NewInvitation) -> Response {
   database.write(request, student.caller, (state, tx) => {
-    (id, _) = group_of(state, tx.user_id)
+    (id, group) = group_of(state, tx.user_id)
+    if not group.takes_members() {
+      fail error.conflict("your group can't take new members any more", code: "group_closed")
+    }
+
     if not state.students.has(new.student) {
       fail error.new(404, "no student has that id", code: "no_student")
     }
@@ -42,7 +48,7 @@ fn invite(student: Student, request: Request, new: NewInvitation) -> Response {
       fail error.conflict("they're already in your group", code: "already_member")
     }
 
-    state.remove_invitations(id, invitation => not is_live(invitation, tx.now))
+    state.remove_invitations(id, invitation => not is_live(invitation, group, tx.now))
     invitation = Invitation { invited_by: tx.user_id, expires: tx.now + lifetime }
     state.invitations.put((new.student, id), invitation)
     if state.invitations.count_by(it => it.group, id) > max_per_group {
@@ -56,10 +62,10 @@ fn invite(student: Student, request: Request, new: NewInvitation) -> Response {
 fn list_sent(student: Student, request: Request, wanted: Wanted) -> Listing<Sent> {
   now = Clock.now()
   database.read(request, state => {
-    (id, _) = group_of(state, student.caller.id)
+    (id, group) = group_of(state, student.caller.id)
     rows = state.invitations.all_with_key(it => it.group, id)
     listing(rows.page(wanted.from, wanted.limit, ((invitee, _), invitation) => {
-      if is_live(invitation, now) { sent_to(invitee, invitation) } else { none }
+      if is_live(invitation, group, now) { sent_to(invitee, invitation) } else { none }
     }))
   })
 }
@@ -69,7 +75,7 @@ fn list_received(student: Student, request: Request, wanted: Wanted) -> Listing<
   database.read(request, state => {
     rows = state.invitations.all().under(student.caller.id)
     listing(rows.page(wanted.from, wanted.limit, ((_, group), invitation) => {
-      if not is_live(invitation, now) { return none }
+      if not is_live(invitation, state.group(group), now) { return none }
       Invitation { invited_by, expires } = invitation
       Received { group, members: groups.view(state, group).members, invited_by, expires }
     }))
@@ -107,7 +113,7 @@ fn withdraw(student: Student, request: Request, invitee: Str) -> Response {
 // Removes an invitation, and fails unless it was live.
 fn use_up(edit state: State, invitee: Str, group: Str, now: Moment) {
   if not (state.invitations.get((invitee, group)) is some(invitation)
-      and is_live(invitation, now)) {
+      and is_live(invitation, state.group(group), now)) {
     fail error.new(404, "there's no such invitation, or it has ended", code: "no_invitation")
   }
 

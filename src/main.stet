@@ -9,6 +9,7 @@ import server/saved_state
 import ./access
 import ./groups
 import ./invitations
+import ./lottery
 import ./scheduling
 import ./state { database }
 import ./students
@@ -20,6 +21,7 @@ fn add_routes(edit router: http.Router<Text>) {
   scheduling.add_routes(edit router)
   groups.add_routes(edit router)
   invitations.add_routes(edit router)
+  lottery.add_routes(edit router)
   router.health("/healthz", () => true)
 }
 

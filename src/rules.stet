@@ -6,7 +6,15 @@ part of state
 pub State is saved_state.Stored {
   fn rules(before: State, after: State, edit tx: Tx) {
     // A new table won't compile until it's listed here.
-    State { students: _, suites: _, schedule: _, groups: _, memberships: _, invitations: _ } = after
+    State {
+      students: _,
+      suites: _,
+      schedule: _,
+      turns: _,
+      groups: _,
+      memberships: _,
+      invitations: _,
+    } = after
 
     consent = tx.keeps_rule(
       "nobody joins or leaves a group without agreeing",
@@ -19,6 +27,9 @@ pub State is saved_state.Stored {
       joiners_are_invited(before, after, tx.now),
     )
     proved require invited
+
+    drawn_once = tx.keeps_rule("the lottery is drawn once", numbers_are_final(before, after))
+    proved require drawn_once
   }
 
   // A token may be replaced while a request that used it is still running.
@@ -40,4 +51,13 @@ fn joiners_are_invited(before: State, after: State, now: Moment) -> Bool {
     is_founder = not before.groups.has(group)
     is_founder or (before.invitations.get((student, group)) is some(it) and now < it.expires)
   })
+}
+
+fn numbers_are_final(before: State, after: State) -> Bool {
+  is_the_draw = before.turns is none and after.turns is not none
+  if is_the_draw { return true }
+  after.turns == before.turns
+    and after.groups.all_changes(before.groups, (_, old_group, new_group) => {
+      new_group is none or new_group?.number == old_group?.number
+    })
 }

@@ -16,3 +16,8 @@ pub data Schedule {
     "the order has to be groups_due, picking_opens, swaps_open, closes"
 
 pub Schedule is Json
+
+// When this many turns are over, which is when the next one starts.
+pub fn Schedule.after_turns(self, turns: Int) -> Moment {
+  @picking_opens + Duration.from_seconds(@turn_seconds) * turns
+}

@@ -18,8 +18,33 @@ fn show(_: SignedIn<Text>, request: Request) -> Schedule {
 }
 
 fn set(staff: Staff, request: Request, new: Schedule) -> Response {
-  database.write(request, staff.caller, (state, _) => {
+  database.write(request, staff.caller, (state, tx) => {
+    if state.turns is some(turns) {
+      current = state.schedule else panic("the lottery isn't drawn without a schedule")
+      if not is_fair_change(current, new, tx.now) {
+        fail error.conflict(
+          "turns can be moved only while they're all to come",
+          code: "turns_fixed",
+        )
+      }
+
+      check_turns_fit(new, turns)
+    }
+
     state.schedule = new
     http.json_of(200, new)
   })
+}
+
+// Once groups have their turns, none may find that theirs has begun or passed without notice.
+fn is_fair_change(current: Schedule, new: Schedule, now: Moment) -> Bool {
+  keeps_turns =
+    new.picking_opens == current.picking_opens and new.turn_seconds == current.turn_seconds
+  keeps_turns or (now < current.picking_opens and now < new.picking_opens)
+}
+
+pub fn check_turns_fit(schedule: Schedule, turns: Int) {
+  if schedule.after_turns(turns) > schedule.swaps_open {
+    fail error.conflict("the {turns} turns have to end by swaps_open", code: "turns_dont_fit")
+  }
 }

@@ -28,7 +28,18 @@ pub type Beds = Int where 1 <= it <= max_beds
 // `accessible` means that at least one of its rooms is.
 pub data Suite { name: Name, beds: Beds, accessible: Bool }
 
-pub data Group {}
+// `number` is its place in the lottery, from 1. A group that's formed after the draw has none.
+pub data Group { number: Int? = none }
+pub data GroupIndexes { number: store.Index<Int> }
+
+pub GroupIndexes is store.Indexes<Text, Group> {
+  fn add_keys(edit self, _id: Text, group: Group) {
+    if group.number is some(number) { @number.add_unique(number) }
+  }
+}
+
+// Otherwise students could draw a number each, and then all join whoever drew the best.
+pub fn Group.takes_members(self) -> Bool { @number is none }
 
 // A student has at most one of these, since they're its key.
 pub data Membership { group: Text }
@@ -50,7 +61,8 @@ pub type State {
   pub students: store.Table<Text, Enrollment, store.InMemory, EnrollmentIndexes> = store.Table(),
   pub suites: store.Table<Text, Suite> = store.Table(),
   pub schedule: Schedule? = none,
-  pub groups: store.Table<Text, Group> = store.Table(),
+  pub turns: Size? = none,  // how many groups were in the lottery, once it has been drawn
+  pub groups: store.Table<Text, Group, store.InMemory, GroupIndexes> = store.Table(),
   pub memberships: store.Table<Text, Membership, store.InMemory, MembershipIndexes> = store.Table(),
   pub invitations: store.Table<(Text, Text), Invitation, store.InMemory, InvitationIndexes> =
     store.Table(),
@@ -78,4 +90,11 @@ pub fn State.remove_invitations(edit self, group: Str, has_ended: fn(Invitation)
   for (key, invitation) in @invitations.all_with_key(it => it.group, group).to_list() {
     if has_ended(invitation) { @invitations.remove(key) }
   }
+}
+
+// Returns none until the lottery is drawn. Groups with no number all go after the last that has
+// one.
+pub fn State.turn_starts(self, group: Group) -> Moment? {
+  turns = try @turns
+  (try @schedule).after_turns(if group.number is some(number) { number - 1 } else { turns })
 }

@@ -41,3 +41,18 @@ test "nobody gets into a group uninvited" {
   expect broken_rule(sample(), "di", state => state.join("di", "pair"), now: 49) == ""
   expect broken_rule(sample(), "di", state => state.join("di", "pair"), now: 50) == rule
 }
+
+test "the lottery is drawn once" {
+  rule = "the lottery is drawn once"
+  first = Group { number: 1 }
+  expect broken_rule(sample(), "staff:sam", state => state.groups.put("pair", first)) == rule
+  expect broken_rule(sample(), "staff:sam", state => {
+    state.groups.put("pair", first)
+    state.turns = 2
+  }) == ""
+
+  drawn = State { ..sample(), turns: 2 }
+  expect broken_rule(drawn, "staff:sam", state => { state.turns = none }) == rule
+  expect broken_rule(drawn, "staff:sam", state => state.groups.put("pair", first)) == rule
+  expect broken_rule(drawn, "di", state => state.groups.put("late", first)) == rule
+}

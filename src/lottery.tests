@@ -1,0 +1,76 @@
+import tasks
+import time
+import server/scenarios { kill, start }
+import ./campus {
+  enroll, form_group, go_to, join, march, outcome, put_schedule, send_invitation, staff,
+  usual_schedule, with_server,
+}
+import ./schedule { Schedule }
+
+with scenarios
+
+test "every order of three groups is about as likely" {
+  var counts = Map<Text, Int>()
+  for _ in 0..6_000 { counts.increment(shuffled(["a", "b", "c"]).join("")) }
+  expect counts.size == 6 and counts.all((_, count) => 880 < count < 1_120)
+}
+
+test "the lottery gives each group its own number and turn, once" {
+  with_server(() => {
+    students = [enroll("ann"), enroll("bo"), enroll("cy")]
+    for student in students { _ = form_group([student]) }
+    expect put_schedule(usual_schedule()).status() == 200
+    expect students[0].get("/lottery").status() == 404
+    go_to(march(2))
+
+    outcomes =
+      simulate(only: [], () => tasks.map_index(2, _ => outcome(staff().post("/lottery", ""))))
+    expect outcomes.sorted() == ["201", "409 already_drawn"]
+
+    kill()
+    start([])
+    expect students[0].get("/lottery").int_at("turns") == 3
+    seen = students.map(student => student.get("/group"))
+    expect seen
+        .map(it => (it.int_at("number"), time.parse(it.text_at("turn_starts"))))
+        .sorted_by(it => it.0)
+      == [(1, some(march(3))), (2, some(march(3) + 10m)), (3, some(march(3) + 20m))]
+  })
+}
+
+test "the lottery is drawn after groups are due and before picking opens, if every turn fits" {
+  with_server(() => {
+    for id in ["ann", "bo"] { _ = form_group([enroll(id)]) }
+    expect outcome(staff().post("/lottery", "")) == "409 no_schedule"
+    expect put_schedule(usual_schedule()).status() == 200
+    for moment in [march(2) - 1m, march(3)] {
+      go_to(moment)
+      expect outcome(staff().post("/lottery", "")) == "409 not_time_to_draw"
+    }
+
+    for (turn_seconds, expected) in [(601, "409 turns_dont_fit"), (600, "201")] {
+      later = Schedule { ..usual_schedule(), picking_opens: march(4) - 20m, turn_seconds }
+      expect put_schedule(later).status() == 200
+      expect outcome(staff().post("/lottery", "")) == expected
+    }
+  })
+}
+
+test "a group with a number can shrink but not grow, and one formed later goes last" {
+  with_server(() => {
+    (ann, bo, cy) = (enroll("ann"), enroll("bo"), enroll("cy"))
+    group = form_group([ann, bo])
+    expect send_invitation(ann, "cy").status() == 201
+    campus.draw_lottery()
+
+    expect cy.get("/invitations").int_at("items.size") == 0
+    expect outcome(join(cy, group)) == "404 no_invitation"
+    expect outcome(send_invitation(ann, "cy")) == "409 group_closed"
+    expect bo.delete("/group").status() == 204
+    expect ann.get("/group").int_at("number") == 1
+
+    _ = form_group([bo, cy])
+    expect bo.get("/group").json_at("number") == "null"
+    expect time.parse(bo.get("/group").text_at("turn_starts")) == march(3) + 10m
+  })
+}
