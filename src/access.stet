@@ -9,7 +9,7 @@ import server/http { SignedIn }
 import server/verbs { NoDatabase }
 import ./state { database }
 
-type Role = student | staff | coordinator
+pub type Role = student | staff | coordinator
 
 // The operator sets these tokens, so that staff have no way to make themselves a coordinator.
 pub type Officials { staff: config.Tokens, coordinators: config.Tokens }
@@ -68,6 +68,16 @@ pub Student is verbs.Caller<Text> {
   fn admit(take by: SignedIn<Text>, _given: (), edit _tx: NoDatabase) -> Student {
     admit_only(by, [:student])
     Student { caller: by }
+  }
+}
+
+pub check Coordinator { pub caller: SignedIn<Text> }
+
+pub Coordinator is verbs.Caller<Text> {
+  checks = ["coordinator"]
+  fn admit(take by: SignedIn<Text>, _given: (), edit _tx: NoDatabase) -> Coordinator {
+    admit_only(by, [:coordinator])
+    Coordinator { caller: by }
   }
 }
 

@@ -7,6 +7,7 @@ import server/config
 import server/http
 import server/saved_state
 import ./access
+import ./approvals
 import ./groups
 import ./invitations
 import ./lottery
@@ -22,6 +23,7 @@ fn add_routes(edit router: http.Router<Text>) {
   groups.add_routes(edit router)
   invitations.add_routes(edit router)
   lottery.add_routes(edit router)
+  approvals.add_routes(edit router)
   router.health("/healthz", () => true)
 }
 

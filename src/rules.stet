@@ -1,6 +1,6 @@
-// What every change to the stored data has to obey, whichever route makes it. Each rule is proved
-// for every route, and is tested again before a change is saved. They don't call the routes'
-// helpers, so that one slip can't get past both.
+// What every change to the stored data has to obey, whichever route makes it. Each rule is tested
+// before a change is saved, and those with a `proved require` are also proved for every route. They
+// don't call the routes' helpers, so that one slip can't get past both.
 part of state
 
 pub State is saved_state.Stored {
@@ -14,6 +14,7 @@ pub State is saved_state.Stored {
       groups: _,
       memberships: _,
       invitations: _,
+      approvals: _,
     } = after
 
     consent = tx.keeps_rule(
@@ -30,6 +31,8 @@ pub State is saved_state.Stored {
 
     drawn_once = tx.keeps_rule("the lottery is drawn once", numbers_are_final(before, after))
     proved require drawn_once
+
+    tx.guard_rule("each role keeps to its own powers", is_within_role(before, after, tx.role))
   }
 
   // A token may be replaced while a request that used it is still running.
@@ -60,4 +63,14 @@ fn numbers_are_final(before: State, after: State) -> Bool {
     and after.groups.all_changes(before.groups, (_, old_group, new_group) => {
       new_group is none or new_group?.number == old_group?.number
     })
+}
+
+fn is_within_role(before: State, after: State, role: Int) -> Bool {
+  keeps_approvals = after.approvals.all_changes(before.approvals, (_, _, _) => false)
+  keeps_arrangements = after.suites.all_changes(before.suites, (_, _, _) => false)
+    and after.schedule == before.schedule
+    and after.turns == before.turns
+
+  (keeps_approvals or role == Int(Role.coordinator))
+    and (keeps_arrangements or role == Int(Role.staff))
 }

@@ -4,6 +4,7 @@ part rules
 import error
 import server/saved_state { Tx }
 import server/store
+import ./access { Role }
 import ./schedule { Schedule }
 
 const id_letters = ascii_set("abcdefghijklmnopqrstuvwxyz0123456789-_")
@@ -57,6 +58,8 @@ pub InvitationIndexes is store.Indexes<(Text, Text), Invitation> {
   fn add_keys(edit self, key: (Text, Text), _row: Invitation) { @group.add(key.1) }
 }
 
+pub data Approval { by: Text, at: Moment }
+
 pub type State {
   pub students: store.Table<Text, Enrollment, store.InMemory, EnrollmentIndexes> = store.Table(),
   pub suites: store.Table<Text, Suite> = store.Table(),
@@ -66,6 +69,7 @@ pub type State {
   pub memberships: store.Table<Text, Membership, store.InMemory, MembershipIndexes> = store.Table(),
   pub invitations: store.Table<(Text, Text), Invitation, store.InMemory, InvitationIndexes> =
     store.Table(),
+  approvals: store.Table<Text, Approval> = store.Table(),  // by student
 }
 
 pub State is store.Tables
@@ -97,4 +101,12 @@ pub fn State.remove_invitations(edit self, group: Str, has_ended: fn(Invitation)
 pub fn State.turn_starts(self, group: Group) -> Moment? {
   turns = try @turns
   (try @schedule).after_turns(if group.number is some(number) { number - 1 } else { turns })
+}
+
+// ## Approvals, which only the modules that package.stet lists may reach
+
+pub fn State.all_approvals(self) -> read store.Table<Text, Approval> { @approvals }
+
+pub fn State.set_approval(edit self, student: Str, take approval: Approval?) {
+  if approval is some(given) { @approvals.put(student, given) } else { @approvals.remove(student) }
 }

@@ -7,6 +7,10 @@ fn State.join(edit self, student: Str, group: Str) {
   @memberships.put(student, Membership { group })
 }
 
+fn State.approve(edit self, student: Str) {
+  @approvals.put(student, Approval { by: "coordinator:cleo", at: at(0) })
+}
+
 // Ann and Bo are in the group "pair", and Cy is alone in "solo". Di is invited to "pair".
 fn sample() -> State {
   var state = State {}
@@ -21,7 +25,8 @@ fn sample() -> State {
 
 // The name of the first rule that the edit breaks, or "" if it breaks none.
 fn broken_rule(before: State, caller: Str, make_edit: fn(edit State), now: Int = 0) -> Text {
-  var after = copy before, tx = saved_state.fake_tx(caller, at(now))
+  role = Role.from_name(caller.cut(':').0) else :student
+  var after = copy before, tx = saved_state.fake_tx(caller, at(now), Int(role))
   make_edit(edit after)
   saved_state.run_rules(before, after, edit tx)
   if tx.broken_rule is some(rule) { "{rule}" } else { "" }
@@ -55,4 +60,16 @@ test "the lottery is drawn once" {
   expect broken_rule(drawn, "staff:sam", state => { state.turns = none }) == rule
   expect broken_rule(drawn, "staff:sam", state => state.groups.put("pair", first)) == rule
   expect broken_rule(drawn, "di", state => state.groups.put("late", first)) == rule
+}
+
+test "each role keeps to its own powers" {
+  caller = each("ann", "staff:sam", "coordinator:cleo")
+  rule = "each role keeps to its own powers"
+  approving = broken_rule(sample(), caller, state => state.approve("ann"))
+  expect approving == if caller == "coordinator:cleo" { "" } else { rule }
+
+  suite = Suite { name: "Ash", beds: 1, accessible: false }
+  unless_staff = if caller == "staff:sam" { "" } else { rule }
+  expect broken_rule(sample(), caller, state => state.suites.put("ash", suite)) == unless_staff
+  expect broken_rule(sample(), caller, state => { state.turns = 2 }) == unless_staff
 }
