@@ -92,3 +92,7 @@ pub fn draw_lottery() {
   go_to(march(2))
   expect staff().post("/lottery", "").status() == 201
 }
+
+pub fn choose(member: TestClient, suite: Str) -> Reply {
+  member.post("/group/pick", json.object().put("suite", suite).finish())
+}

@@ -28,7 +28,15 @@ pub fn check_has_no_group(state: State, student: Str) {
 }
 
 pub data MemberView { id: Text, name: Text }
-pub data GroupView { id: Text, members: List<MemberView>, number: Int?, turn_starts: Moment? }
+
+pub data GroupView {
+  id: Text,
+  members: List<MemberView>,
+  number: Int?,
+  turn_starts: Moment?,
+  suite: Text?,
+}
+
 pub GroupView is Json { writes_null = true }
 
 // Only for staff, the group's members, and those whom it has invited.
@@ -36,7 +44,13 @@ pub fn view(state: State, id: Str) -> GroupView {
   members =
     state.members_of(id).map(member => MemberView { id: member, name: state.name_of(member) })
   group = state.group(id)
-  GroupView { id, members, number: group.number, turn_starts: state.turn_starts(group) }
+  GroupView {
+    id,
+    members,
+    number: group.number,
+    turn_starts: state.turn_starts(group),
+    suite: group.suite,
+  }
 }
 
 fn list(_: Staff, request: Request, wanted: Wanted) -> Listing<GroupView> {
@@ -61,7 +75,14 @@ fn start_own(student: Student, request: Request) -> Response {
 
 fn leave_own(student: Student, request: Request) -> Response {
   database.write(request, student.caller, (state, tx) => {
-    (id, _) = group_of(state, tx.user_id)
+    (id, group) = group_of(state, tx.user_id)
+    if group.suite is not none {
+      fail error.conflict(
+        "your group has a suite, which you can leave only by a swap",
+        code: "already_housed",
+      )
+    }
+
     state.memberships.remove(tx.user_id)
     state.remove_invitations(id, invitation => invitation.invited_by == tx.user_id)
     if state.size_of(id) == 0 { state.groups.remove(id) }

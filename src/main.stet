@@ -11,6 +11,7 @@ import ./approvals
 import ./groups
 import ./invitations
 import ./lottery
+import ./picks
 import ./scheduling
 import ./state { database }
 import ./students
@@ -24,6 +25,7 @@ fn add_routes(edit router: http.Router<Text>) {
   invitations.add_routes(edit router)
   lottery.add_routes(edit router)
   approvals.add_routes(edit router)
+  picks.add_routes(edit router)
   router.health("/healthz", () => true)
 }
 

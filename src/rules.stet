@@ -32,6 +32,28 @@ pub State is saved_state.Stored {
     drawn_once = tx.keeps_rule("the lottery is drawn once", numbers_are_final(before, after))
     proved require drawn_once
 
+    in_turn = tx.keeps_rule(
+      "a group picks for itself, in its turn",
+      picks_are_in_turn(before, after, tx.user_id, tx.now),
+    )
+    proved require in_turn
+
+    exact = tx.keeps_rule(
+      "a group takes one vacant suite that it fills exactly",
+      picks_fit(before, after),
+    )
+    proved require exact
+
+    stays_full =
+      tx.keeps_rule("a suite that's taken stays exactly full", suites_stay_full(before, after))
+    proved require stays_full
+
+    reserved = tx.keeps_rule(
+      "until the cutoff, an accessible suite needs an approved member",
+      accessible_suites_are_reserved(before, after, tx.now),
+    )
+    proved require reserved
+
     tx.guard_rule("each role keeps to its own powers", is_within_role(before, after, tx.role))
   }
 
@@ -64,6 +86,61 @@ fn numbers_are_final(before: State, after: State) -> Bool {
       new_group is none or new_group?.number == old_group?.number
     })
 }
+
+fn picks_are_in_turn(before: State, after: State, caller: Str, now: Moment) -> Bool {
+  after.groups.all_changes(before.groups, (id, old_group, new_group) => {
+    if new_group?.suite == old_group?.suite { return true }
+    turns = before.turns else return false
+    schedule = before.schedule else return false
+    turns_ahead = (old_group?.number else turns + 1) - 1
+    starts = schedule.picking_opens + Duration.from_seconds(schedule.turn_seconds) * turns_ahead
+    before.memberships.get(caller)?.group == id and starts <= now < schedule.closes
+  })
+}
+
+fn picks_fit(before: State, after: State) -> Bool {
+  after.groups.all_changes(before.groups, (id, old_group, new_group) => {
+    if new_group?.suite == old_group?.suite { return true }
+    suite = new_group?.suite else return false
+    old_group?.suite is none
+      and holder_count(before, suite) == 0
+      and holder_count(after, suite) == 1
+      and after.suites.get(suite) is some(taken)
+      and head_count(after, id) == taken.beds
+  })
+}
+
+fn suites_stay_full(before: State, after: State) -> Bool {
+  after.suites.all_changes(before.suites, (id, _, _) => holder_count(before, id) == 0)
+    and all_groups_with_moves(before, after, id => {
+      before.groups.get(id)?.suite is none or head_count(after, id) == head_count(before, id)
+    })
+}
+
+fn accessible_suites_are_reserved(before: State, after: State, now: Moment) -> Bool {
+  if before.schedule is some(schedule) and now >= schedule.accessible_cutoff { return true }
+  after.groups.all_changes(before.groups, (id, old_group, new_group) => {
+    new_group?.suite == old_group?.suite or is_entitled(after, id)
+  }) and all_groups_with_moves(before, after, id => is_entitled(after, id))
+}
+
+fn is_entitled(state: State, group: Str) -> Bool {
+  suite = state.groups.get(group)?.suite else return true
+  if state.suites.get(suite)?.accessible != true { return true }
+  members = state.memberships.all_with_key(it => it.group, group).keys()
+  members.any(member => state.approvals.has(member))
+}
+
+// Tests each group that someone has joined or left.
+fn all_groups_with_moves(before: State, after: State, rule: fn(Str) -> Bool) -> Bool {
+  after.memberships.all_changes(before.memberships, (_, left, joined) => {
+    (left is none or (left is some(it) and rule(it.group)))
+      and (joined is none or (joined is some(it) and rule(it.group)))
+  })
+}
+
+fn head_count(state: State, group: Str) -> Int { state.memberships.count_by(it => it.group, group) }
+fn holder_count(state: State, suite: Str) -> Int { state.groups.count_by(it => it.suite, suite) }
 
 fn is_within_role(before: State, after: State, role: Int) -> Bool {
   keeps_approvals = after.approvals.all_changes(before.approvals, (_, _, _) => false)

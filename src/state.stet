@@ -30,17 +30,19 @@ pub type Beds = Int where 1 <= it <= max_beds
 pub data Suite { name: Name, beds: Beds, accessible: Bool }
 
 // `number` is its place in the lottery, from 1. A group that's formed after the draw has none.
-pub data Group { number: Int? = none }
-pub data GroupIndexes { number: store.Index<Int> }
+// A student's bed is their place in a group that has a suite, so they can't have two.
+pub data Group { number: Int? = none, suite: Text? = none }
+pub data GroupIndexes { number: store.Index<Int>, suite: store.Index<Text> }
 
 pub GroupIndexes is store.Indexes<Text, Group> {
   fn add_keys(edit self, _id: Text, group: Group) {
     if group.number is some(number) { @number.add_unique(number) }
+    if group.suite is some(suite) { @suite.add_unique(suite) }
   }
 }
 
-// Otherwise students could draw a number each, and then all join whoever drew the best.
-pub fn Group.takes_members(self) -> Bool { @number is none }
+// If one with a number did, students could draw a number each, and then all join the best.
+pub fn Group.takes_members(self) -> Bool { @number is none and @suite is none }
 
 // A student has at most one of these, since they're its key.
 pub data Membership { group: Text }
@@ -86,6 +88,8 @@ pub fn State.group(self, id: Str) -> Group {
 
 pub fn State.size_of(self, group: Str) -> Int { @memberships.count_by(it => it.group, group) }
 
+pub fn State.is_vacant(self, suite: Str) -> Bool { @groups.count_by(it => it.suite, suite) == 0 }
+
 pub fn State.members_of(self, group: Str) -> List<Text> {
   @memberships.all_with_key(it => it.group, group).keys()
 }
@@ -109,4 +113,10 @@ pub fn State.all_approvals(self) -> read store.Table<Text, Approval> { @approval
 
 pub fn State.set_approval(edit self, student: Str, take approval: Approval?) {
   if approval is some(given) { @approvals.put(student, given) } else { @approvals.remove(student) }
+}
+
+// Whether the rule about accessible suites lets this group, as it is now, have this suite.
+pub fn State.may_live_in(self, group: Str, suite: Suite, now: Moment) -> Bool {
+  is_released = @schedule is some(schedule) and now >= schedule.accessible_cutoff
+  not suite.accessible or is_released or @members_of(group).any(member => @approvals.has(member))
 }

@@ -56,10 +56,10 @@ test "the lottery is drawn once" {
     state.turns = 2
   }) == ""
 
-  drawn = State { ..sample(), turns: 2 }
-  expect broken_rule(drawn, "staff:sam", state => { state.turns = none }) == rule
-  expect broken_rule(drawn, "staff:sam", state => state.groups.put("pair", first)) == rule
-  expect broken_rule(drawn, "di", state => state.groups.put("late", first)) == rule
+  once = State { ..sample(), turns: 2 }
+  expect broken_rule(once, "staff:sam", state => { state.turns = none }) == rule
+  expect broken_rule(once, "staff:sam", state => state.groups.put("pair", first)) == rule
+  expect broken_rule(once, "di", state => state.groups.put("late", first)) == rule
 }
 
 test "each role keeps to its own powers" {
@@ -72,4 +72,72 @@ test "each role keeps to its own powers" {
   unless_staff = if caller == "staff:sam" { "" } else { rule }
   expect broken_rule(sample(), caller, state => state.suites.put("ash", suite)) == unless_staff
   expect broken_rule(sample(), caller, state => { state.turns = 2 }) == unless_staff
+}
+
+// The lottery has been drawn, so "pair" may pick from 100, and "solo" from 110.
+fn drawn() -> State {
+  schedule = Schedule {
+    groups_due: at(60),
+    picking_opens: at(100),
+    turn_seconds: 10,
+    swaps_open: at(200),
+    closes: at(400),
+    accessible_cutoff: at(300),
+  }
+
+  var state = State { ..sample(), schedule, turns: 2 }
+  for number, id in ["pair", "solo"] { state.groups.put(id, Group { number: number + 1 }) }
+  for (id, beds) in [("double", 2), ("single", 1), ("ramp", 1)] {
+    state.suites.put(id, Suite { name: id, beds, accessible: id == "ramp" })
+  }
+
+  state
+}
+
+fn State.house(edit self, group: Str, suite: Text?) {
+  expect @groups.update(group, it => { it.suite = suite })
+}
+
+test "a group picks for itself, in its turn" {
+  rule = "a group picks for itself, in its turn"
+  for (caller, now, expected) in [
+    ("cy", 109, rule),
+    ("cy", 110, ""),
+    ("cy", 400, rule),
+    ("bo", 110, rule),
+  ] {
+    expect broken_rule(drawn(), caller, state => state.house("solo", "single"), now) == expected
+  }
+}
+
+test "a group takes one vacant suite that it fills exactly" {
+  rule = "a group takes one vacant suite that it fills exactly"
+  expect broken_rule(drawn(), "cy", state => state.house("solo", "double"), 350) == rule
+  expect broken_rule(drawn(), "bo", state => state.house("pair", "single"), 350) == rule
+
+  var housed = drawn()
+  housed.house("solo", "single")
+  expect broken_rule(housed, "cy", state => state.house("solo", "ramp"), 350) == rule
+  expect broken_rule(housed, "cy", state => state.house("solo", none), 350) == rule
+  housed.memberships.remove("ann")
+  expect broken_rule(housed, "bo", state => state.house("pair", "single"), 350) == rule
+}
+
+test "a suite that's taken stays exactly full" {
+  rule = "a suite that's taken stays exactly full"
+  var housed = drawn()
+  housed.house("pair", "double")
+  expect broken_rule(housed, "bo", state => state.memberships.remove("bo")) == rule
+  expect broken_rule(housed, "di", state => state.join("di", "pair")) == rule
+  expect broken_rule(housed, "staff:sam", state => state.suites.remove("double")) == rule
+}
+
+test "until the cutoff, an accessible suite needs an approved member" {
+  rule = "until the cutoff, an accessible suite needs an approved member"
+  var before = drawn()
+  before.approve("ann")
+  expect broken_rule(before, "cy", state => state.house("solo", "ramp"), 299) == rule
+  expect broken_rule(before, "cy", state => state.house("solo", "ramp"), 300) == ""
+  before.approve("cy")
+  expect broken_rule(before, "cy", state => state.house("solo", "ramp"), 299) == ""
 }

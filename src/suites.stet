@@ -5,7 +5,7 @@ import server/http { Request, Response, SignedIn }
 import server/verbs { Verbs }
 import ./access { Staff }
 import ./paging { Listing, listing, Wanted }
-import ./state { Beds, database, Id, Name, Suite }
+import ./state { Beds, database, Id, Name, State, Suite }
 
 pub fn add_routes(edit router: http.Router<Text>) {
   router.read("GET /suites", list)
@@ -14,31 +14,48 @@ pub fn add_routes(edit router: http.Router<Text>) {
 }
 
 data SuiteBody is Json { name: Name, beds: Beds, accessible: Bool }
-data SuiteView is Json { id: Text, name: Text, beds: Int, accessible: Bool }
+data SuiteView is Json { id: Text, name: Text, beds: Int, accessible: Bool, vacant: Bool }
 
-fn view(id: Str, suite: Suite) -> SuiteView {
-  SuiteView { id, name: suite.name, beds: suite.beds, accessible: suite.accessible }
+// It doesn't say who lives there, which for an accessible suite would point to who is approved.
+fn view(state: State, id: Str, suite: Suite) -> SuiteView {
+  SuiteView {
+    id,
+    name: suite.name,
+    beds: suite.beds,
+    accessible: suite.accessible,
+    vacant: state.is_vacant(id),
+  }
 }
 
 fn list(_: SignedIn<Text>, request: Request, wanted: Wanted) -> Listing<SuiteView> {
   database.read(request, state => {
-    listing(state.suites.all().page(wanted.from, wanted.limit, (id, suite) => view(id, suite)))
+    listing(
+      state.suites.all().page(wanted.from, wanted.limit, (id, suite) => view(state, id, suite))
+    )
   })
 }
 
 fn enter(staff: Staff, request: Request, id: Id, body: SuiteBody) -> Response {
   database.write(request, staff.caller, (state, _) => {
+    check_vacant(state, id)
     status: u16 = if state.suites.has(id) { 200 } else { 201 }
     suite = Suite { name: body.name, beds: body.beds, accessible: body.accessible }
     state.suites.put(id, suite)
-    http.json_of(status, view(id, suite))
+    http.json_of(status, view(state, id, suite))
   })
 }
 
 fn remove(staff: Staff, request: Request, id: Str) -> Response {
   database.write(request, staff.caller, (state, _) => {
     if not state.suites.has(id) { fail error.not_found() }
+    check_vacant(state, id)
     state.suites.remove(id)
     http.empty(204)
   })
+}
+
+fn check_vacant(state: State, id: Str) {
+  if not state.is_vacant(id) {
+    fail error.conflict("a suite can't change once it's taken", code: "suite_taken")
+  }
 }

@@ -1,0 +1,60 @@
+// A group picks a suite. One that misses its turn can still pick until the draw closes, but the
+// groups after it don't wait.
+import error
+import json { Json }
+import server/http { Request, Response }
+import server/verbs { Verbs }
+import ./access { Student }
+import ./groups
+import ./state { database, Group, Id, State }
+
+pub fn add_routes(edit router: http.Router<Text>) { router.write("POST /group/pick", pick) }
+
+data Choice is Json { suite: Id }
+
+fn pick(student: Student, request: Request, choice: Choice) -> Response {
+  database.write(request, student.caller, (state, tx) => {
+    (id, group) = groups.group_of(state, tx.user_id)
+    if group.suite is not none {
+      fail error.conflict("your group has a suite", code: "already_housed")
+    }
+
+    check_turn(state, group, tx.now)
+
+    suite = state.suites.get(choice.suite)
+      else fail error.new(404, "no suite has that id", code: "no_suite")
+    if not state.is_vacant(choice.suite) {
+      fail error.conflict("that suite is taken", code: "suite_taken")
+    }
+
+    if state.size_of(id) != suite.beds {
+      fail error.conflict(
+        "your group has to fill its {suite.beds} beds exactly",
+        code: "wrong_size",
+      )
+    }
+
+    // This comes last, so that it can't be used to ask who is approved without picking.
+    if not state.may_live_in(id, suite, tx.now) {
+      fail error.conflict(
+        "until the cutoff, that suite is for a group with an approved member",
+        code: "suite_reserved",
+      )
+    }
+
+    state.groups.put(id, Group { ..group, suite: choice.suite })
+    http.json_of(200, groups.view(state, id))
+  })
+}
+
+fn check_turn(state: State, group: Group, now: Moment) {
+  starts = state.turn_starts(group)
+    else fail error.conflict("the lottery hasn't been drawn", code: "not_drawn")
+  if now < starts {
+    fail error.conflict("your turn starts at {starts}", code: "not_your_turn")
+  }
+
+  if state.schedule is some(schedule) and now >= schedule.closes {
+    fail error.conflict("the draw has closed", code: "draw_closed")
+  }
+}
