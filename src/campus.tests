@@ -96,3 +96,29 @@ pub fn draw_lottery() {
 pub fn choose(member: TestClient, suite: Str) -> Reply {
   member.post("/group/pick", json.object().put("suite", suite).finish())
 }
+
+// Runs the draw so that each list of students gets the suite beside it, and goes on to when swaps
+// open. A suite named "ramp" is accessible, and its first student is approved.
+pub fn move_in(homes: [(Str, List<TestClient>)]) {
+  for (suite, students) in homes {
+    _ = form_group(students)
+    expect put_suite(suite, students.size, accessible: suite == "ramp").status() == 201
+    if suite == "ramp" {
+      expect coordinator().put("/approvals/{students[0].name}", "").status() == 204
+    }
+  }
+
+  draw_lottery()
+  go_to(march(4))
+  for (suite, students) in homes { expect choose(students[0], suite).status() == 200 }
+}
+
+// Proposes a swap whose moves are written as "STUDENT FROM TO, …".
+pub fn offer(proposer: TestClient, moves: Str) -> Reply {
+  items = moves.split(',').map(move => {
+    [student, from, to] = move.words().list() else panic("a move has three words")
+    json.object().put("student", student).put("from", from).put("to", to).finish()
+  })
+
+  proposer.post("/swaps", `{"moves":[` + items.join(",") + "]}")
+}

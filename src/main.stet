@@ -16,6 +16,7 @@ import ./scheduling
 import ./state { database }
 import ./students
 import ./suites
+import ./swaps
 
 fn add_routes(edit router: http.Router<Text>) {
   suites.add_routes(edit router)
@@ -26,6 +27,7 @@ fn add_routes(edit router: http.Router<Text>) {
   lottery.add_routes(edit router)
   approvals.add_routes(edit router)
   picks.add_routes(edit router)
+  swaps.add_routes(edit router)
   router.health("/healthz", () => true)
 }
 

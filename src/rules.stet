@@ -14,6 +14,7 @@ pub State is saved_state.Stored {
       groups: _,
       memberships: _,
       invitations: _,
+      swaps: _,
       approvals: _,
     } = after
 
@@ -53,6 +54,12 @@ pub State is saved_state.Stored {
       accessible_suites_are_reserved(before, after, tx.now),
     )
     proved require reserved
+
+    personal = tx.keeps_rule(
+      "each student agrees to a swap for themselves, on terms that never change",
+      consents_are_personal(before, after, tx.user_id),
+    )
+    proved require personal
 
     tx.guard_rule("each role keeps to its own powers", is_within_role(before, after, tx.role))
   }
@@ -122,6 +129,16 @@ fn accessible_suites_are_reserved(before: State, after: State, now: Moment) -> B
   after.groups.all_changes(before.groups, (id, old_group, new_group) => {
     new_group?.suite == old_group?.suite or is_entitled(after, id)
   }) and all_groups_with_moves(before, after, id => is_entitled(after, id))
+}
+
+fn consents_are_personal(before: State, after: State, caller: Str) -> Bool {
+  after.swaps.all_changes(before.swaps, (_, old_swap, new_swap) => {
+    swap = new_swap else return false
+    was = old_swap else return swap.agreed.all(student => student == caller)
+    was.status is :open
+      and swap.moves == was.moves
+      and swap.agreed.all(student => student == caller or was.agreed.has(student))
+  })
 }
 
 fn is_entitled(state: State, group: Str) -> Bool {

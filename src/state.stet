@@ -6,6 +6,7 @@ import server/saved_state { Tx }
 import server/store
 import ./access { Role }
 import ./schedule { Schedule }
+import ./terms { Moves }
 
 const id_letters = ascii_set("abcdefghijklmnopqrstuvwxyz0123456789-_")
 
@@ -62,6 +63,26 @@ pub InvitationIndexes is store.Indexes<(Text, Text), Invitation> {
 
 pub data Approval { by: Text, at: Moment }
 
+pub type SwapStatus = open | declined
+
+pub data Swap { proposed_by: Text, moves: Moves, agreed: List<Text>, status: SwapStatus }
+
+pub data SwapIndexes {
+  proposer: store.Index<Text>,
+  student: store.Index<Text>,
+  open_agreement: store.Index<Text>,
+}
+
+pub SwapIndexes is store.Indexes<Text, Swap> {
+  fn add_keys(edit self, _id: Text, swap: Swap) {
+    @proposer.add(swap.proposed_by)
+    for move in swap.moves { @student.add(move.student) }
+    if swap.status is :open {
+      for student in swap.agreed { @open_agreement.add(student) }
+    }
+  }
+}
+
 pub type State {
   pub students: store.Table<Text, Enrollment, store.InMemory, EnrollmentIndexes> = store.Table(),
   pub suites: store.Table<Text, Suite> = store.Table(),
@@ -71,6 +92,7 @@ pub type State {
   pub memberships: store.Table<Text, Membership, store.InMemory, MembershipIndexes> = store.Table(),
   pub invitations: store.Table<(Text, Text), Invitation, store.InMemory, InvitationIndexes> =
     store.Table(),
+  pub swaps: store.Table<Text, Swap, store.InMemory, SwapIndexes> = store.Table(),
   approvals: store.Table<Text, Approval> = store.Table(),  // by student
 }
 
@@ -87,6 +109,10 @@ pub fn State.group(self, id: Str) -> Group {
 }
 
 pub fn State.size_of(self, group: Str) -> Int { @memberships.count_by(it => it.group, group) }
+
+pub fn State.suite_of(self, student: Str) -> Text? {
+  @group((try @memberships.get(student)).group).suite
+}
 
 pub fn State.is_vacant(self, suite: Str) -> Bool { @groups.count_by(it => it.suite, suite) == 0 }
 

@@ -141,3 +141,27 @@ test "until the cutoff, an accessible suite needs an approved member" {
   before.approve("cy")
   expect broken_rule(before, "cy", state => state.house("solo", "ramp"), 299) == ""
 }
+
+fn trade(agreed: List<Text>, status: SwapStatus = :open, cy_leaves: Id = "single") -> Swap {
+  moves: List<terms.Move> = [
+    terms.Move { student: "bo", from: "double", to: cy_leaves },
+    terms.Move { student: "cy", from: cy_leaves, to: "double" },
+  ]
+
+  Swap { proposed_by: "bo", moves, agreed, status }
+}
+
+test "each student agrees to a swap for themselves, on terms that never change" {
+  rule = "each student agrees to a swap for themselves, on terms that never change"
+  var before = drawn()
+  expect broken_rule(before, "bo", state => state.swaps.put("s", trade(["bo"]))) == ""
+  expect broken_rule(before, "bo", state => state.swaps.put("s", trade(["bo", "cy"]))) == rule
+
+  before.swaps.put("s", trade(["bo"]))
+  expect broken_rule(before, "bo", state => state.swaps.put("s", trade(["bo", "cy"]))) == rule
+  expect broken_rule(before, "cy", state => state.swaps.put("s", trade(["bo"], :open, "ramp")))
+    == rule
+
+  before.swaps.put("s", trade(["bo"], :declined))
+  expect broken_rule(before, "bo", state => state.swaps.put("s", trade(["bo"]))) == rule
+}
