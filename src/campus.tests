@@ -113,6 +113,12 @@ pub fn move_in(homes: [(Str, List<TestClient>)]) {
   for (suite, students) in homes { expect choose(students[0], suite).status() == 200 }
 }
 
+pub fn consent(student: TestClient, swap: Str) -> Reply { student.post("/swaps/{swap}/agree", "") }
+
+pub fn suites_of(students: [TestClient]) -> Text {
+  students.map(student => student.get("/group").text_at("suite")).join(" ")
+}
+
 // Proposes a swap whose moves are written as "STUDENT FROM TO, …".
 pub fn offer(proposer: TestClient, moves: Str) -> Reply {
   items = moves.split(',').map(move => {

@@ -61,6 +61,18 @@ pub State is saved_state.Stored {
     )
     proved require personal
 
+    whole = tx.keeps_rule(
+      "a swap moves everyone, once they've all agreed",
+      swaps_are_whole(before, after, tx.now),
+    )
+    proved require whole
+
+    settled = tx.keeps_rule(
+      "only a swap moves anyone into or out of a suite that's taken",
+      residents_move_by_swap(before, after),
+    )
+    proved require settled
+
     tx.guard_rule("each role keeps to its own powers", is_within_role(before, after, tx.role))
   }
 
@@ -74,13 +86,25 @@ pub State is saved_state.Stored {
 }
 
 fn moves_are_agreed(before: State, after: State, caller: Str) -> Bool {
-  after.memberships.all_changes(before.memberships, (student, _, _) => student == caller)
+  after.memberships.all_changes(before.memberships, (student, _, _) => {
+    student == caller or is_swapped(before, after, student)
+  })
+}
+
+// Whether this change carries out a swap that the student is in.
+fn is_swapped(before: State, after: State, student: Str) -> Bool {
+  id = after.memberships.get(student)?.by_swap else return false
+  swap = after.swaps.get(id) else return false
+  before.swaps.get(id)?.status == :open
+    and swap.status is :done
+    and swap.moves.any(move => move.student == student)
 }
 
 fn joiners_are_invited(before: State, after: State, now: Moment) -> Bool {
   after.memberships.all_changes(before.memberships, (student, _, new) => {
     group = new?.group else return true
     is_founder = not before.groups.has(group)
+    if is_swapped(before, after, student) { return true }
     is_founder or (before.invitations.get((student, group)) is some(it) and now < it.expires)
   })
 }
@@ -120,8 +144,14 @@ fn picks_fit(before: State, after: State) -> Bool {
 fn suites_stay_full(before: State, after: State) -> Bool {
   after.suites.all_changes(before.suites, (id, _, _) => holder_count(before, id) == 0)
     and all_groups_with_moves(before, after, id => {
-      before.groups.get(id)?.suite is none or head_count(after, id) == head_count(before, id)
+      before.groups.get(id)?.suite is none or keeps_its_size(before, after, id)
     })
+}
+
+fn keeps_its_size(before: State, after: State, group: Str) -> Bool {
+  claim if after.growth(before, group) is some(gained) { result == (gained == 0) }
+
+  after.memberships.total_change(before.memberships, row => Int(row.group == group)) == 0
 }
 
 fn accessible_suites_are_reserved(before: State, after: State, now: Moment) -> Bool {
@@ -141,7 +171,41 @@ fn consents_are_personal(before: State, after: State, caller: Str) -> Bool {
   })
 }
 
+fn swaps_are_whole(before: State, after: State, now: Moment) -> Bool {
+  after.swaps.all_changes(before.swaps, (_, _, new_swap) => {
+    swap = new_swap else return true
+    if swap.status is not :done { return true }
+    schedule = before.schedule else return false
+    schedule.swaps_open <= now < schedule.closes and swap.moves.all(move => {
+      swap.agreed.has(move.student)
+        and home(before, move.student) == move.from
+        and home(after, move.student) == move.to
+    })
+  })
+}
+
+fn residents_move_by_swap(before: State, after: State) -> Bool {
+  after.memberships.all_changes(before.memberships, (student, _, _) => {
+    (home(before, student) is none and home(after, student) is none)
+      or is_swapped(before, after, student)
+  })
+}
+
+fn home(state: State, student: Str) -> Text? {
+  membership = try state.memberships.get(student)
+  state.groups.get(membership.group)?.suite
+}
+
 fn is_entitled(state: State, group: Str) -> Bool {
+  claim result
+    == if state.groups.row(group)?.suite is some(id)
+        and state.suites.row(id) is some(held)
+        and held.accessible {
+          state.has_approved_member(group)
+        } else {
+          true
+        }
+
   suite = state.groups.get(group)?.suite else return true
   if state.suites.get(suite)?.accessible != true { return true }
   members = state.memberships.all_with_key(it => it.group, group).keys()

@@ -45,8 +45,9 @@ pub GroupIndexes is store.Indexes<Text, Group> {
 // If one with a number did, students could draw a number each, and then all join the best.
 pub fn Group.takes_members(self) -> Bool { @number is none and @suite is none }
 
-// A student has at most one of these, since they're its key.
-pub data Membership { group: Text }
+// A student has at most one of these, since they're its key. `by_swap` is the swap that brought
+// them to this group, if one did.
+pub data Membership { group: Text, by_swap: Text? = none }
 pub data MembershipIndexes { group: store.Index<Text> }
 
 pub MembershipIndexes is store.Indexes<Text, Membership> {
@@ -63,7 +64,7 @@ pub InvitationIndexes is store.Indexes<(Text, Text), Invitation> {
 
 pub data Approval { by: Text, at: Moment }
 
-pub type SwapStatus = open | declined
+pub type SwapStatus = open | done | declined | superseded
 
 pub data Swap { proposed_by: Text, moves: Moves, agreed: List<Text>, status: SwapStatus }
 
@@ -110,6 +111,11 @@ pub fn State.group(self, id: Str) -> Group {
 
 pub fn State.size_of(self, group: Str) -> Int { @memberships.count_by(it => it.group, group) }
 
+// How many members the group has gained since earlier in the same change.
+pub spec fn State.growth(self, before: State, group: Text) -> Int? {
+  @memberships.sum_change(before.memberships, row => Int(row.group == group))
+}
+
 pub fn State.suite_of(self, student: Str) -> Text? {
   @group((try @memberships.get(student)).group).suite
 }
@@ -143,6 +149,19 @@ pub fn State.set_approval(edit self, student: Str, take approval: Approval?) {
 
 // Whether the rule about accessible suites lets this group, as it is now, have this suite.
 pub fn State.may_live_in(self, group: Str, suite: Suite, now: Moment) -> Bool {
+  claim result == @is_eligible(group, suite, now)
+
   is_released = @schedule is some(schedule) and now >= schedule.accessible_cutoff
   not suite.accessible or is_released or @members_of(group).any(member => @approvals.has(member))
+}
+
+pub spec fn State.is_eligible(self, group: Text, suite: Suite, now: Moment) -> Bool {
+  is_reserved = suite.accessible and not (@schedule is some(it) and now >= it.accessible_cutoff)
+  not is_reserved or @has_approved_member(group)
+}
+
+spec fn State.has_approved_member(self, group: Text) -> Bool {
+  any student: Text {
+    @memberships.row(student)?.group == group and @approvals.row(student) is not none
+  }
 }

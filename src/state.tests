@@ -165,3 +165,63 @@ test "each student agrees to a swap for themselves, on terms that never change" 
   before.swaps.put("s", trade(["bo"], :declined))
   expect broken_rule(before, "bo", state => state.swaps.put("s", trade(["bo"]))) == rule
 }
+
+// Bo has proposed to trade his place in the double for Cy's in the single, or in the accessible
+// suite.
+fn about_to_swap(cy_leaves: Id = "single") -> State {
+  var state = drawn()
+  state.house("pair", "double")
+  state.house("solo", copy cy_leaves)
+  state.swaps.put("s", trade(["bo"], :open, cy_leaves))
+  state
+}
+
+fn State.swap_places(edit self) {
+  @memberships.put("bo", Membership { group: "solo", by_swap: "s" })
+  @memberships.put("cy", Membership { group: "pair", by_swap: "s" })
+}
+
+fn State.finish_swap(edit self, take agreed: List<Text>) {
+  expect @swaps.update("s", swap => { swap = Swap { ..swap, agreed, status: :done } })
+}
+
+test "a swap moves everyone, once they've all agreed" {
+  rule = "a swap moves everyone, once they've all agreed"
+  for (agreed, now, expected) in [
+    (["bo", "cy"], 200, ""),
+    (["bo", "cy"], 199, rule),
+    (["bo", "cy"], 400, rule),
+    (["cy", "cy"], 200, rule),
+  ] {
+    expect broken_rule(about_to_swap(), "cy", state => {
+      state.swap_places()
+      state.finish_swap(agreed.map(id => copy id))
+    }, now) == expected
+  }
+
+  expect broken_rule(about_to_swap(), "cy", state => state.finish_swap(["bo", "cy"]), 200) == rule
+  expect broken_rule(about_to_swap(), "cy", state => state.swap_places(), 200)
+    == "nobody joins or leaves a group without agreeing"
+}
+
+test "only a swap moves anyone into or out of a suite that's taken" {
+  var before = about_to_swap()
+  before.invitations.put(("bo", "pair"), Invitation { invited_by: "ann", expires: at(50) })
+  forged = Membership { group: "pair", by_swap: "s" }
+  expect broken_rule(before, "bo", state => state.memberships.put("bo", forged))
+    == "only a swap moves anyone into or out of a suite that's taken"
+}
+
+test "a swap can't leave an accessible suite without an approved member" {
+  var before = about_to_swap("ramp")
+  before.approve("cy")
+  for (now, expected) in [
+    (299, "until the cutoff, an accessible suite needs an approved member"),
+    (300, ""),
+  ] {
+    expect broken_rule(before, "cy", state => {
+      state.swap_places()
+      state.finish_swap(["bo", "cy"])
+    }, now) == expected
+  }
+}

@@ -6,13 +6,14 @@ import server/http { Created, Reply, Request, Response }
 import server/verbs { Verbs }
 import ./access { Student }
 import ./paging { Listing, listing, Wanted }
-import ./state { database, State, Swap }
-import ./terms { Move, Moves }
+import ./state { database, Membership, State, Swap }
+import ./terms { gain, Move, Moves }
 
 pub fn add_routes(edit router: http.Router<Text>) {
   router.write("POST /swaps", propose)
   router.read("GET /swaps", list)
   router.read("GET /swaps/:id", show)
+  router.write("POST /swaps/:id/agree", agree)
   router.write("POST /swaps/:id/decline", decline)
 }
 
@@ -87,6 +88,122 @@ fn propose(student: Student, request: Request, proposal: Proposal) -> Response {
     state.swaps.insert(id, swap)
     Created(view(state, id, swap, tx.now)).respond()
   })
+}
+
+// The last student's consent and everyone's move are one change. If the move is refused, that
+// consent isn't saved either, and can be given again later.
+fn agree(student: Student, request: Request, id: Str) -> Response {
+  database.write(request, student.caller, (state, tx) => {
+    var swap = swap_for(state, tx.user_id, id)
+    check_is_open(swap)
+    check_swaps_are_open(state, tx.now)
+    if not swap.agreed.has(tx.user_id) {
+      check_may_agree(state, tx.user_id, swap.moves)
+      swap.agreed.push(tx.user_id)
+    }
+
+    if swap.moves.all(move => swap.agreed.has(move.student)) { swap.status = :done }
+    state.swaps.put(id, swap)
+    if swap.status is :done {
+      move_everyone(edit state, id, swap.moves)
+      check_accessible_suites(state, swap.moves, tx.now)
+      supersede_agreements(edit state, swap.moves)
+    }
+
+    http.json_of(200, view(state, id, swap, tx.now))
+  })
+}
+
+// Each student joins the group that has the suite that they're moving to.
+fn move_everyone(edit state: State, swap: Str, moves: Moves) {
+  claim every move in moves { has_moved(old state, state, move, swap) }
+  claim moves_nobody_else(old state, state, moves)
+  claim every group: Text { state.growth(old state, group) == 0 }
+
+  for done, move in moves {
+    invariant every i in 0..done { has_moved(old state, state, moves[i], swap) }
+    invariant moves_nobody_else(old state, state, moves[..done])
+    invariant every group: Text {
+      state.growth(old state, group) == gain(moves[..done], suite_held(state, group))
+    }
+
+    if state.memberships.get(move.student)?.group != holder_of(state, move.from) {
+      panic("moving supersedes a student's agreements")
+    }
+
+    proof terms.one_more_move(moves, done)
+    joined = Membership { group: holder_of(state, move.to), by_swap: swap }
+    state.memberships.put(move.student, joined)
+  }
+
+  proof terms.no_suite_gains(moves)
+}
+
+spec fn moves_nobody_else(before: State, after: State, moves: [Move]) -> Bool {
+  every student: Text {
+    moves.any(move => move.student == student)
+      or after.memberships.row(student) == before.memberships.row(student)
+  }
+}
+
+spec fn has_moved(before: State, after: State, move: Move, swap: Str) -> Bool {
+  before.memberships.row(move.student) is some(left)
+    and after.memberships.row(move.student) is some(joined)
+    and suite_held(before, left.group) == move.from
+    and suite_held(before, joined.group) == move.to
+    and joined.by_swap == swap
+}
+
+spec fn suite_held(state: State, group: Text) -> Text? { state.groups.row(group)?.suite }
+
+fn holder_of(state: State, suite: Str) -> Text {
+  claim every group: Text { (suite_held(state, group) == suite) == (group == result) }
+
+  (group, _) =
+    state.groups.find(it => it.suite, suite) else panic("someone in the swap lived there")
+  group
+}
+
+// Someone enters each suite that someone leaves, so this covers those too.
+fn check_accessible_suites(state: State, moves: Moves, now: Moment) {
+  claim if succeeds {
+    every move in moves { is_fairly_held(state, move.to, now) }
+  }
+
+  claim if succeeds {
+    every move in moves { is_fairly_held(state, move.from, now) }
+  } by {
+    terms.leavers_are_replaced(moves)
+  }
+
+  for done, move in moves {
+    invariant every i in 0..done { is_fairly_held(state, moves[i].to, now) }
+
+    suite = state.suites.get(move.to) else panic("a suite that's taken isn't removed")
+    if not state.may_live_in(holder_of(state, move.to), suite, now) {
+      fail error.conflict(
+        "until the cutoff, an accessible suite has to keep an approved member",
+        code: "suite_reserved",
+      )
+    }
+  }
+}
+
+spec fn is_fairly_held(state: State, suite: Text, now: Moment) -> Bool {
+  every group: Text {
+    if suite_held(state, group) == suite and state.suites.row(suite) is some(held) {
+      state.is_eligible(group, held, now)
+    }
+  }
+}
+
+// What a student agreed to from their old suite mustn't go ahead, even if they later move back.
+fn supersede_agreements(edit state: State, moves: [Move]) {
+  for move in moves {
+    for id in state.swaps.all_with_key(it => it.open_agreement, move.student).keys() {
+      _ = state.swaps.update(id, swap => if swap.status is :open { swap.status = :superseded })
+    }
+  }
 }
 
 fn decline(student: Student, request: Request, id: Str) -> Response {

@@ -1,5 +1,9 @@
+import tasks
 import server/scenarios { TestClient }
-import ./campus { enroll, go_to, march, move_in, offer, outcome, with_server }
+import ./campus {
+  consent, coordinator, enroll, go_to, march, members, move_in, offer, outcome, suites_of,
+  with_server,
+}
 
 with scenarios
 
@@ -12,7 +16,7 @@ fn three_singles() -> (TestClient, TestClient, TestClient) {
 
 const ann_and_bo = "ann elm oak, bo oak elm"
 
-test "only those in a swap can see it or decline it" {
+test "only those in a swap can see it or answer it" {
   with_server(() => {
     (ann, bo, cy) = three_singles()
     id = offer(ann, ann_and_bo).text_at("id")
@@ -20,6 +24,7 @@ test "only those in a swap can see it or decline it" {
     expect cy.get("/swaps").int_at("items.size") == 0
     expect cy.get("/swaps/{id}").status() == 404
     expect cy.post("/swaps/{id}/decline", "").status() == 404
+    expect consent(cy, id).status() == 404
 
     expect bo.post("/swaps/{id}/decline", "").status() == 200
     expect ann.get("/swaps/{id}").text_at("status") == "declined"
@@ -50,13 +55,14 @@ test "a proposal has to be a trade that its proposer can make" {
   })
 }
 
-test "swaps are proposed in their period, and expire at its end" {
+test "swaps are proposed and agreed in their period, and expire at its end" {
   with_server(() => {
-    (ann, _, _) = three_singles()
+    (ann, bo, _) = three_singles()
     id = offer(ann, ann_and_bo).text_at("id")
     for (moment, status) in [(march(4) - 2m, "open"), (march(9), "expired")] {
       go_to(moment)
       expect outcome(offer(ann, ann_and_bo)) == "409 not_time_to_swap"
+      expect outcome(consent(bo, id)) == "409 not_time_to_swap"
       expect ann.get("/swaps/{id}").text_at("status") == status
     }
   })
@@ -74,5 +80,110 @@ test "a student agrees to 10 open swaps at most, and proposes 100 in all" {
 
     expect outcome(offer(ann, ann_and_bo)) == "409 too_many"
     expect outcome(offer(bo, ann_and_bo)) == "201"
+  })
+}
+
+const all_three = "ann elm oak, bo oak yew, cy yew elm"
+
+test "nobody moves until the last student agrees" {
+  with_server(() => {
+    (ann, bo, cy) = three_singles()
+    id = offer(ann, all_three).text_at("id")
+    for student in [ann, bo, bo] { expect consent(student, id).text_at("status") == "open" }
+    expect suites_of([ann, bo, cy]) == "elm oak yew"
+    expect consent(cy, id).text_at("status") == "done"
+    expect suites_of([ann, bo, cy]) == "oak yew elm"
+    expect outcome(consent(cy, id)) == "409 swap_ended"
+  })
+}
+
+test "a student can't agree to leave a suite that isn't theirs" {
+  with_server(() => {
+    (ann, bo, _) = three_singles()
+    id = offer(ann, "ann elm yew, bo yew elm").text_at("id")
+    expect outcome(consent(bo, id)) == "409 not_your_suite"
+  })
+}
+
+test "an old agreement doesn't come back when its student does" {
+  with_server(() => {
+    (ann, bo, cy) = three_singles()
+    stale = offer(ann, ann_and_bo).text_at("id")
+    for moves in ["ann elm yew, cy yew elm", "ann yew elm, cy elm yew"] {
+      expect consent(cy, offer(ann, moves).text_at("id")).text_at("status") == "done"
+    }
+
+    expect outcome(consent(bo, stale)) == "409 swap_ended"
+    expect bo.get("/swaps/{stale}").text_at("status") == "superseded"
+  })
+}
+
+test "until the cutoff, a swap has to leave an approved student in an accessible suite" {
+  with_server(() => {
+    (ann, bo, cy, di) = (enroll("ann"), enroll("bo"), enroll("cy"), enroll("di"))
+    move_in([("ramp", [ann, bo]), ("oak", [cy, di])])
+    expect consent(cy, offer(bo, "bo ramp oak, cy oak ramp").text_at("id")).status() == 200
+    expect members(ann) == ["ann", "cy"]
+
+    leaving = offer(ann, "ann ramp oak, di oak ramp").text_at("id")
+    expect outcome(consent(di, leaving)) == "409 suite_reserved"
+    expect suites_of([ann, bo, cy, di]) == "ramp oak ramp oak"
+    expect coordinator().put("/approvals/di", "").status() == 204
+    expect consent(di, leaving).text_at("status") == "done"
+
+    back = offer(ann, "ann oak ramp, di ramp oak").text_at("id")
+    expect coordinator().delete("/approvals/ann").status() == 204
+    expect outcome(consent(di, back)) == "409 suite_reserved"
+    go_to(march(6))
+    expect consent(di, back).text_at("status") == "done"
+  })
+}
+
+test "of two swaps that want one bed at once, one happens and the other moves nobody" {
+  with_server(() => {
+    (ann, bo, cy) = three_singles()
+    with_bo = offer(ann, ann_and_bo).text_at("id")
+    with_cy = offer(ann, "ann elm yew, cy yew elm").text_at("id")
+    outcomes = simulate(
+      only: [],
+      () => tasks.all(() => outcome(consent(bo, with_bo)), () => outcome(consent(cy, with_cy))),
+    )
+    ending = (outcomes.0, outcomes.1, suites_of([ann, bo, cy]))
+    expect ending == ("200", "409 swap_ended", "oak elm yew")
+      or ending == ("409 swap_ended", "200", "yew oak elm")
+  })
+}
+
+test "a last consent that races with a change of mind moves everyone or nobody" {
+  with_server(() => {
+    (ann, bo, _) = three_singles()
+    id = offer(ann, ann_and_bo).text_at("id")
+    outcomes = simulate(
+      only: [],
+      () => tasks.all(
+        () => outcome(consent(bo, id)),
+        () => outcome(ann.post("/swaps/{id}/decline", "")),
+      ),
+    )
+    ending = (outcomes.0, outcomes.1, suites_of([ann, bo]))
+    expect ending == ("200", "409 swap_ended", "oak elm")
+      or ending == ("409 swap_ended", "200", "elm oak")
+  })
+}
+
+test "whatever fails, a swap moves everyone or nobody, and a retry finishes it" {
+  set_time_limit(120s)
+  with_server(() => {
+    (ann, bo, cy) = three_singles()
+    id = offer(ann, all_three).text_at("id")
+    others = [bo, cy].map(student => student.with_header("idempotency-key", "agree"))
+    replies = simulate(() => tasks.map_index(2, i => consent(others[i], id)))
+
+    is_done = ann.get("/swaps/{id}").text_at("status") == "done"
+    expect suites_of([ann, bo, cy]) == if is_done { "oak yew elm" } else { "elm oak yew" }
+    if replies.all(reply => reply.end is :status(200)) { expect is_done }
+
+    for student in others { expect consent(student, id).status() == 200 }
+    expect suites_of([ann, bo, cy]) == "oak yew elm"
   })
 }
