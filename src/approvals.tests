@@ -1,7 +1,8 @@
 import server/scenarios { anonymous, checkpoint }
 import server/two_worlds
 import ./campus {
-  coordinator, draw_lottery, enroll, form_group, outcome, put_suite, staff, with_server,
+  coordinator, choose, consent, move_in, offer, enroll, form_group, outcome, put_suite, staff,
+  with_server,
 }
 
 with scenarios
@@ -24,18 +25,26 @@ test "the coordinator gives and withdraws approvals, and the log doesn't say who
   })
 }
 
-// This runs in two worlds, which differ only in who is approved. The others then try every route.
+// This runs in two worlds, which differ only in whether Ann is approved. The others then try every
+// route. Her group's turn has come, but the accessible suite is the wrong size for it.
 test "staff and students can't tell who is approved" {
   set_time_limit(5m)
   two_worlds.run(with_server, worlds => {
-    (ann, bo, cy) = (enroll("ann"), enroll("bo"), enroll("cy"))
+    (ann, bo, cy, di) = (enroll("ann"), enroll("bo"), enroll("cy"), enroll("di"))
+    move_in([("ramp", [cy]), ("oak", [di])])
     _ = form_group([ann, bo])
-    expect put_suite("elm", 2, accessible: true).status() == 201
-    draw_lottery()
+    expect put_suite("elm", 3, accessible: true).status() == 201
+    swap = offer(di, "di oak ramp, ann ramp oak").text_at("id")
     _ = worlds.secretly(
       owner: coordinator(),
-      outsiders: [staff(), ann, bo, cy, anonymous()],
+      outsiders: [staff(), ann, bo, di, anonymous()],
       () => coordinator().put("/approvals/ann", ""),
     )
+
+    for student in [ann, bo, di] {
+      _ = choose(student, "elm")
+      _ = offer(student, "di oak ramp, ann ramp oak")
+      _ = consent(student, swap)
+    }
   })
 }

@@ -1,0 +1,110 @@
+// Tests of every route together.
+import server/access_test { Customer }
+import server/request_search
+import server/scenarios { anonymous }
+import ./access { Role }
+import ./campus {
+  choose, consent, coordinator, draw_lottery, enroll, form_group, go_to, march, offer, outcome,
+  put_suite, send_invitation, staff, with_server,
+}
+
+const routes: [(Str, List<Role>)] = [
+  ("POST /students", [:staff]),
+  ("GET /students", [:staff, :coordinator]),
+  ("POST /students/x/token", [:staff]),
+  ("GET /me", [:student]),
+  ("GET /suites", [:student, :staff, :coordinator]),
+  ("PUT /suites/x", [:staff]),
+  ("DELETE /suites/x", [:staff]),
+  ("GET /schedule", [:student, :staff, :coordinator]),
+  ("PUT /schedule", [:staff]),
+  ("GET /lottery", [:student, :staff, :coordinator]),
+  ("POST /lottery", [:staff]),
+  ("GET /approvals", [:coordinator]),
+  ("PUT /approvals/x", [:coordinator]),
+  ("DELETE /approvals/x", [:coordinator]),
+  ("GET /groups", [:staff]),
+  ("POST /group", [:student]),
+  ("GET /group", [:student]),
+  ("DELETE /group", [:student]),
+  ("POST /group/pick", [:student]),
+  ("POST /group/invitations", [:student]),
+  ("GET /group/invitations", [:student]),
+  ("DELETE /group/invitations/x", [:student]),
+  ("GET /invitations", [:student]),
+  ("POST /invitations/x/accept", [:student]),
+  ("POST /invitations/x/decline", [:student]),
+  ("POST /swaps", [:student]),
+  ("GET /swaps", [:student]),
+  ("GET /swaps/x", [:student]),
+  ("POST /swaps/x/agree", [:student]),
+  ("POST /swaps/x/decline", [:student]),
+  ("POST /me/token", [:student]),  // This is last, since it ends the student's token.
+]
+
+test "each route admits just its own roles" with scenarios {
+  with_server(() => {
+    clients = [
+      (Role.student, enroll("ann")),
+      (Role.staff, staff()),
+      (Role.coordinator, coordinator()),
+    ]
+    for (route, roles) in routes {
+      [method, path] = route.words().list() else panic("a route has two words")
+      expect anonymous().call(method, path, "").status() == 401
+      for (role, client) in clients {
+        expect (outcome(client.call(method, path, "")) == "403 wrong_role") == not roles.has(role)
+      }
+    }
+  })
+}
+
+test "the server won't start if staff have a coordinator's token" with scenarios {
+  shared_token = [
+    "STAFF_TOKENS=sam:{campus.staff_token}",
+    "COORDINATOR_TOKENS=cleo:{campus.staff_token}",
+  ]
+  scenarios.run(main, autostart: false, settings: shared_token, () => {
+    ended = scenarios.run_command("")
+    expect ended.exit_code == 2 and ended.stderr.contains("shares a token")
+  })
+}
+
+// A server where swaps are open. Groups that are formed now have no number, and may pick at once.
+fn with_late_draw(scene: fn()) {
+  with_server(() => {
+    draw_lottery()
+    go_to(march(4))
+    scene()
+  })
+}
+
+// A circle of friends, with something for each route to work on.
+fn set_up_circle(name: Str) -> Customer {
+  [a, b, c, d, e] = ["a", "b", "c", "d", "e"].map(it => enroll("{name}-{it}")) else panic("five")
+  (double, single) = ("{name}-double", "{name}-single")
+  expect put_suite(double, 2, accessible: true).status() == 201
+  expect put_suite(single, 1).status() == 201
+  expect put_suite("{name}-spare", 1).status() == 201
+  expect coordinator().put("/approvals/{a.name}", "").status() == 204
+  (_, _, unhoused) = (form_group([a, b]), form_group([c]), form_group([d]))
+  expect choose(a, double).status() == 200 and choose(c, single).status() == 200
+
+  expect send_invitation(d, e.name).status() == 201
+  expect e.post("/invitations/{unhoused}/decline", "").status() == 204
+  expect send_invitation(d, e.name).status() == 201
+  expect d.delete("/group/invitations/{e.name}").status() == 204
+  expect send_invitation(d, e.name).status() == 201
+
+  first = offer(b, "{b.name} {double} {single}, {c.name} {single} {double}")
+  expect consent(c, first.text_at("id")).status() == 200
+  expect offer(b, "{b.name} {single} {double}, {c.name} {double} {single}").status() == 201
+  Customer { people: [c, b, a, d, e], staff: [staff(), coordinator()] }
+}
+
+// This sends generated requests, and fails if one breaks a rule, causes a panic or gets a 500.
+// The lottery has already been drawn, so it can only be refused.
+test "no sequence of requests breaks a rule" (seed: request_search.Seed) with scenarios {
+  set_time_limit(5m)
+  request_search.run(with_late_draw, seed, set_up_circle, except: ["POST /lottery"])
+}
