@@ -17,6 +17,9 @@ pub fn add_routes(edit router: http.Router<Text>) {
   router.write("POST /me/token", replace_own_token)
 }
 
+// The lottery is drawn in one change, which has to end within about a second.
+const max_students = 50_000
+
 data NewStudent is Json { id: Id, name: Name }
 data StudentView is Json { id: Text, name: Text }
 
@@ -25,6 +28,10 @@ fn add(staff: Staff, request: Request, new: NewStudent) -> Response {
   database.write(request, staff.caller, (state, _) => {
     if state.students.has(new.id) {
       fail error.conflict("a student already has that id", code: "id_taken")
+    }
+
+    if state.students.size() >= max_students {
+      fail error.conflict("a draw may have {max_students} students", code: "too_many")
     }
 
     state.students.insert(new.id, Enrollment { name: new.name, token_hash: codec.hex(token.hash) })

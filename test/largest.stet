@@ -1,0 +1,173 @@
+// Runs the largest lottery and the largest swap that the limits allow through the built server.
+//
+// It starts in an empty folder, with the server's path in PROGRAM and its address in URL.
+import exec
+import json { Json }
+import settings
+import tasks
+import time
+import web
+
+const students = 50_000
+const beds = 50
+const movers = 2 * beds
+
+const staff_token = "staff-token-0123456789"
+
+data Enrolled is Json { token: Text }
+data Made is Json { id: Text }
+data Lottery is Json { turns: Int }
+data Group is Json { suite: Text }
+data Swap is Json { status: Text }
+data Swaps is Json { items: List<Swap>, next: Text? }
+data Move is Json { student: Text, from: Text, to: Text }
+
+fn start(folder: Str) -> exec.Child {
+  program = settings.program("PROGRAM") else panic("PROGRAM isn't set")
+  options = exec.Start {
+    output: :pipe,
+    error: :discard,
+    env: [
+      exec.Variable { name: "DATA", value: folder },
+      exec.Variable { name: "STAFF_TOKENS", value: "sam:{staff_token}" },
+      exec.Variable { name: "COORDINATOR_TOKENS", value: "cleo:coordinator-token-0123456789" },
+    ],
+    overrides: exec.any_environment(),
+  }
+
+  :started(server) = exec.start(program, options) else panic("the server didn't start")
+  if Exec.stream(server, :output)?.next() is none { panic("the server didn't start") }
+  server
+}
+
+fn client(token: Str) -> web.Client {
+  url = settings.url("URL") else panic("URL isn't set")
+  web.Client { site: web.site(url), auth: web.bearer_from_secret(copy token, url) }
+}
+
+fn put(path: Url, body: Str) {
+  _ = client(staff_token)
+    .request(path, web.Request { method: "PUT", body: :bytes("application/json", body) })
+}
+
+// Ids are as long as they may be.
+fn student_id(number: Int) -> Text { number.zero_pad(64) }
+fn suite_id(number: Int) -> Text { "{number}".pad_start(64, 's') }
+
+fn set_schedule(picking_opens: Moment, turns: Int) {
+  put(
+    "/schedule",
+    json.object()
+      .put("groups_due", time.format(picking_opens - 1h))
+      .put("picking_opens", time.format(picking_opens))
+      .put("turn_seconds", 1)
+      .put("swaps_open", time.format(picking_opens + Duration.from_seconds(turns)))
+      .put("closes", time.format(picking_opens + 24h))
+      .put("accessible_cutoff", time.format(picking_opens))
+      .finish(),
+  )
+}
+
+fn enroll(number: Int) -> Text {
+  body = json.object().put("id", student_id(number)).put("name", "n".repeat(200)).finish()
+  client(staff_token).post_json<Enrolled>("/students", body).token
+}
+
+fn post<T: Json + Owned>(token: Str, path: Url) -> T { client(token).post_json<T>(path, "\{}") }
+
+fn stop(take server: exec.Child) {
+  if exec.stop(server, :term, 10s) is not :exited(0) { panic("the server didn't stop cleanly") }
+}
+
+// Every student is in a group of their own.
+fn largest_lottery() {
+  var server = start("lottery")
+  _ = tasks.map_index(students, max_tasks: 64, i => post<Made>(enroll(i), "/group"))
+  one_more = web.Request {
+    method: "POST",
+    body: :bytes("application/json", `{"id":"a","name":"A"}`),
+  }
+
+  if client(staff_token).send("/students", one_more).status() != 409 {
+    panic("there's no limit on students")
+  }
+
+  set_schedule(Clock.now() + 30m, students)
+  if post<Lottery>(staff_token, "/lottery").turns != students { panic("a group has no turn") }
+
+  _ = exec.stop(server, :kill, 0s)
+  server = start("lottery")
+  if client(staff_token).get_json<Lottery>("/lottery").turns != students {
+    panic("the lottery is lost")
+  }
+
+  stop(server)
+}
+
+// Two full suites are traded whole, which supersedes as many other such swaps as there can be.
+fn largest_swap() {
+  server = start("swap")
+  tokens = tasks.map_index(movers, i => enroll(i))
+  for side in 0..2 {
+    put(
+      "/suites/{suite_id(side)}",
+      json.object().put("name", "Hall").put("beds", beds).put("accessible", true).finish(),
+    )
+    founder = side * beds
+    group = post<Made>(tokens[founder], "/group").id
+    for i in founder + 1..founder + beds {
+      _ = client(tokens[founder]).post_json<json.RawJson>(
+        "/group/invitations",
+        json.object().put("student", student_id(i)).finish(),
+      )
+      _ = post<Made>(tokens[i], "/invitations/{group}/accept")
+    }
+  }
+
+  picking_opens = Clock.now() + 10s
+  set_schedule(picking_opens, 2)
+  _ = post<Lottery>(staff_token, "/lottery")
+  _ = tasks.sleep(picking_opens + 3s - Clock.now())
+  for side in 0..2 {
+    _ = client(tokens[side * beds]).post_json<Group>(
+      "/group/pick",
+      json.object().put("suite", suite_id(side)).finish(),
+    )
+  }
+
+  moves = List.filled_by(movers, i => Move {
+    student: student_id(i),
+    from: suite_id(i / beds),
+    to: suite_id(1 - i / beds),
+  })
+
+  proposal = json.object().put("moves", moves).finish()
+  for token in tokens {
+    for _ in 0..9 { _ = client(token).post_json<Made>("/swaps", proposal) }
+  }
+
+  swap = client(tokens[0]).post_json<Made>("/swaps", proposal).id
+  answers = tasks.map_index(movers - 1, i => post<Swap>(tokens[i + 1], "/swaps/{swap}/agree"))
+  if answers.count(it => it.status == "done") != 1 { panic("the swap wasn't carried out once") }
+  for i, token in tokens {
+    if client(token).get_json<Group>("/group").suite != moves[i].to { panic("someone didn't move") }
+  }
+
+  if count_superseded(tokens[0]) != 9 * movers { panic("an old swap is still open") }
+  stop(server)
+}
+
+// A page of swaps this large ends before its limit.
+fn count_superseded(token: Str) -> Int {
+  var count = 0, from = ""
+  loop {
+    page = client(token).get_json<Swaps>("/swaps?limit=200&from={from}")
+    count += page.items.count(it => it.status == "superseded")
+    from = page.next else return count
+  }
+}
+
+fn main() {
+  largest_lottery()
+  largest_swap()
+}
