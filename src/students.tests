@@ -1,5 +1,8 @@
-import server/scenarios { count_writes_containing }
-import ./campus { bearer, coordinator, enroll, outcome, staff, with_server }
+import tasks
+import server/scenarios { count_writes_containing, set_disk_fault, wait }
+import ./campus {
+  bearer, coordinator, enroll, form_group, outcome, send_invitation, staff, with_server,
+}
 
 with scenarios
 
@@ -30,6 +33,26 @@ test "a new token ends the old one, whether the student or staff asked for it" {
     third = bearer("ann", staff().post("/students/ann/token", "").text_at("token"))
     expect second.get("/me").status() == 401 and third.get("/me").status() == 200
     expect staff().post("/students/nobody/token", "").status() == 404
+  })
+}
+
+test "a request that began before its token was replaced saves nothing" {
+  with_server(() => {
+    (ann, bo) = (enroll("ann"), enroll("bo"))
+    _ = form_group([ann])
+
+    // Ann's old token still signs in while the new one is on its way to the disk.
+    set_disk_fault(:slow(2s))
+    (_, invited) = tasks.all(
+      () => staff().post("/students/ann/token", ""),
+      () => {
+        wait(1s)
+        send_invitation(ann, "bo")
+      },
+    )
+
+    expect outcome(invited) == "401 token_replaced"
+    expect bo.get("/invitations").int_at("items.size") == 0
   })
 }
 
