@@ -131,7 +131,6 @@ fn move_everyone(edit state: State, swap: Str, moves: Moves) {
       panic("moving supersedes a student's agreements")
     }
 
-    proof terms.one_more_move(moves, done)
     joined = Membership { group: holder_of(state, move.to), by_swap: swap }
     state.memberships.put(move.student, joined)
   }
@@ -176,9 +175,7 @@ fn check_accessible_suites(state: State, moves: Moves, now: Moment) {
     terms.leavers_are_replaced(moves)
   }
 
-  for done, move in moves {
-    invariant every i in 0..done { is_fairly_held(state, moves[i].to, now) }
-
+  for move in moves {
     suite = state.suites.get(move.to) else panic("a suite that's taken isn't removed")
     if not state.may_live_in(holder_of(state, move.to), suite, now) {
       fail error.conflict(

@@ -27,20 +27,9 @@ fn is_balanced(moves: [Move], suite: Str) -> Bool {
   moves.count(move => move.from == suite) == moves.count(move => move.to == suite)
 }
 
-// How many more students enter the suite than leave it. Both are 0 if there's no suite.
+// How many more students enter the suite than leave it, which is 0 if there's no suite.
 pub spec fn gain(moves: [Move], suite: Text?) -> Int {
   moves.count(move => move.to == suite) - moves.count(move => move.from == suite)
-}
-
-pub spec fn step(move: Move, suite: Text?) -> Int {
-  Int(move.to == suite) - Int(move.from == suite)
-}
-
-pub proof fn one_more_move(moves: [Move], done: Int) {
-  require 0 <= done < moves.size
-  claim every suite: Text? {
-    gain(moves[..done + 1], suite) == gain(moves[..done], suite) + step(moves[done], suite)
-  }
 }
 
 pub proof fn no_suite_gains(moves: Moves) {
