@@ -15,3 +15,18 @@
 5. A swap moves all of us or none of us, and only once each of us has agreed to it.
 6. Only the coordinator can give, withdraw or read an approval.
 7. The lottery is drawn once, and my group's number never changes.
+
+## Other rules
+- Staff can change or remove a suite only while it's vacant.
+- A schedule's times go in the order `groups_due`, `picking_opens`, `swaps_open`, `closes`, and the cutoff may be at any time. Every turn has to end by `swaps_open`.
+- After the draw, `picking_opens` and `turn_seconds` can change only while the old and the new `picking_opens` are both still to come. The other times can still change.
+- Moving the cutoff, or withdrawing an approval, takes nobody's suite away.
+- A student has to leave one group before accepting an invitation to another. Nobody can remove a member, and a group with a suite can be left only by a swap.
+- A group that everyone leaves is gone, and its turn passes unused.
+- Inviting someone again renews their invitation.
+- Students aren't told who lives in other suites. So a proposal isn't checked against where the others live: each one's `from` is checked when they agree.
+- In a swap, everyone changes suite, and as many enter each suite as leave it. Nobody can swap into a vacant suite.
+- When a student moves, each other open swap that they had agreed to is `superseded`. A swap that's still open at `closes` shows as `expired`, and is open again if staff extend `closes`.
+- If the last consent is refused because of an accessible suite, it isn't saved. The swap stays open, and that student can agree again later.
+- Ids have 1 to 64 lower-case letters, digits, hyphens or underscores, and names up to 200 bytes. A turn lasts from a second to a week.
+- A draw has up to 50,000 students. A suite or a group holds up to 50, and a group has up to 100 invitations out. A swap moves up to 100. A student proposes up to 100 swaps in all, and can have agreed to 10 open ones at a time.

@@ -1,3 +1,63 @@
 # Group Room Draw
 
-An HTTP service for a college housing lottery, written in Stet. SPEC.md has the brief, and NOTES.md the rules.
+An HTTP service for a college housing lottery. Students form groups by consent, pick suites in turn, and trade places by all-or-nothing swaps. SPEC.md has the brief, and NOTES.md the rules and open questions.
+
+## Running it
+
+    stet build
+    STAFF_TOKENS=sam:[REDACTED] COORDINATOR_TOKENS=cleo:coordinator-token-0123456789 tmp/main
+
+Each setting is a list of `name:token` pairs with commas between. Use long random tokens of your own. It listens on `HOST` (127.0.0.1) and `PORT` (8080), and keeps its data in the folder `DATA` (data).
+
+    staff='Authorization: Bearer [REDACTED]'
+    curl -X PUT 127.0.0.1:8080/suites/elm-1 -H "$staff" --json '{"name": "Elm 1", "beds": 2, "accessible": false}'
+    curl 127.0.0.1:8080/students -H "$staff" --json '{"id": "ann", "name": "Ann Lee"}'
+    curl -X POST 127.0.0.1:8080/group -H 'Authorization: Bearer TOKEN'    # the token in the last reply
+
+## How a draw goes
+1. **Staff** enroll the students, enter the suites and set the schedule. **The coordinator** approves students who need an accessible room.
+2. **Students form groups.** Someone who wants to live alone starts a group of one. Any member may invite, or pick, for the group. An invitation ends after 72 hours, or when its sender leaves, or when the group gets a number or a suite.
+3. **Staff draw the lottery,** once, between `groups_due` and `picking_opens`. Each group gets a number, whatever its size, and every order is equally likely. It can then lose members but not gain any.
+4. **Groups pick.** Number 1's turn starts at `picking_opens`, and another starts every `turn_seconds`. A group that misses its turn can pick at any time until `closes`, but later groups don't wait for it. Students who are left over, or whose group fits no suite, can form new groups, which may all pick once the last turn is over.
+5. **Students swap,** from `swaps_open` until `closes`. A proposal says who moves from where to where, and counts as its proposer's consent. Everyone moves when the last of them agrees, and becomes a member of the group in their new suite. Until then, any of them can decline it.
+
+Until `accessible_cutoff`, a pick or a swap is refused if it would give an accessible suite to a group with no approved member.
+
+## Routes
+| Who | Route | Body, or what it does |
+|-|-|-|
+| Anyone signed in | `GET /suites`, `/schedule`, `/lottery` | |
+| Staff, coordinator | `GET /students` | |
+| Staff | `POST /students` | `{"id", "name"}`. The reply has their `token` |
+| | `POST /students/:id/token` | Replaces a lost token |
+| | `PUT /suites/:id`, `DELETE /suites/:id` | `{"name", "beds", "accessible"}` for a PUT |
+| | `PUT /schedule` | `{"groups_due", "picking_opens", "turn_seconds", "swaps_open", "closes", "accessible_cutoff"}`, with times like `"2027-04-05T09:00:00Z"` |
+| | `POST /lottery` | Draws it |
+| | `GET /groups` | Every group's members, number and suite |
+| Coordinator | `GET /approvals` | |
+| | `PUT /approvals/:student`, `DELETE /approvals/:student` | Gives or withdraws one |
+| Student | `GET /me`, `POST /me/token` | Shows who you are, or replaces your token |
+| | `POST /group`, `GET /group`, `DELETE /group` | Starts, shows or leaves your group |
+| | `POST /group/invitations` | `{"student"}` |
+| | `GET /group/invitations`, `DELETE /group/invitations/:student` | Lists or withdraws your group's invitations |
+| | `GET /invitations`, `POST /invitations/:group/accept` or `/decline` | Those that were sent to you |
+| | `POST /group/pick` | `{"suite"}` |
+| | `POST /swaps` | `{"moves": [{"student", "from", "to"}, …]}`, where `from` and `to` are suites |
+| | `GET /swaps`, `GET /swaps/:id`, `POST /swaps/:id/agree` or `/decline` | Those that you're in |
+
+A list is `{"items", "next"}`, and `?from=NEXT` gets its next page. A refusal is `{"error", "message"}`. To retry a write safely, send it with an `Idempotency-Key` header. `GET /healthz` needs no token.
+
+## What's proved
+These are proved of every change that any route saves (src/rules.stet), taking the store library's word for how its tables work:
+- A student joins or leaves a group only by their own request, or by a swap that they agreed to. Joining an existing group any other way takes an invitation that hasn't expired.
+- A group's number doesn't change after the draw, and there's no second draw.
+- A group picks at a member's request, between the start of its turn and the close. It takes one vacant suite, fills it exactly, and keeps it. From then on the suite's details and the group's size stay the same.
+- Before the cutoff, each accessible suite that's picked, or that a swap touches, has an approved resident afterward.
+- Only you can add your consent to a swap, its moves never change, and it never changes again once it's done, declined or superseded.
+- A swap is marked done only in the swap period, with every mover's consent, and with each of them moved as it says. Nothing else moves anyone into or out of a suite that's taken.
+
+Nobody can have two beds, because the data holds one group for each student, and one suite for each group.
+
+**Checked on every change:** no two groups share a number, only the coordinator changes approvals, and only staff change the suites and the schedule or draw the lottery.
+
+**Only tested:** that fair requests succeed (against a plain model), sign-in and who may read what, that approvals stay private, that the lottery is even, the other ways that invitations and swaps end, changes to the schedule, the limits, and what survives crashes and overlapping requests. test/largest.stet runs the largest lottery and the largest swap through the built server.

@@ -1,5 +1,5 @@
-// The room draw's server. state.stet has the stored data, access.stet says who is calling, and each
-// other module has the routes for one part of the draw.
+// The room draw's server. state.stet has the stored data, rules.stet what every change to it has to
+// obey, and access.stet says who is calling. `add_routes` lists the parts of the draw.
 import cores
 import settings
 import system
