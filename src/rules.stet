@@ -104,8 +104,8 @@ fn joiners_are_invited(before: State, after: State, now: Moment) -> Bool {
   after.memberships.all_changes(before.memberships, (student, _, new) => {
     group = new?.group else return true
     is_founder = not before.groups.has(group)
-    if is_swapped(before, after, student) { return true }
-    is_founder or (before.invitations.get((student, group)) is some(it) and now < it.expires)
+    is_invited = before.invitations.get((student, group)) is some(it) and now < it.expires
+    is_founder or is_invited or is_swapped(before, after, student)
   })
 }
 

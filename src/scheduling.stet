@@ -45,6 +45,6 @@ fn is_fair_change(current: Schedule, new: Schedule, now: Moment) -> Bool {
 
 pub fn check_turns_fit(schedule: Schedule, turns: Int) {
   if schedule.after_turns(turns) > schedule.swaps_open {
-    fail error.conflict("the {turns} turns have to end by swaps_open", code: "turns_dont_fit")
+    fail error.conflict("every turn has to end by swaps_open", code: "turns_dont_fit")
   }
 }
