@@ -15,6 +15,23 @@ test "every order of three groups is about as likely" {
   expect counts.size == 6 and counts.all((_, count) => 880 < count < 1_120)
 }
 
+// The groups differ in size, and were formed in the order of their founders' ids, so a lottery that
+// favored either would show here. Each order is expected 20 times.
+test "over many draws, the route gives three groups their numbers in every order about as often" {
+  set_time_limit(120s)
+  var counts = Map<Text, Int>()
+  for _ in 0..120 {
+    with_server(() => {
+      (ann, bo, cy, di) = (enroll("ann"), enroll("bo"), enroll("cy"), enroll("di"))
+      _ = (form_group([ann]), form_group([bo, cy]), form_group([di]))
+      campus.draw_lottery()
+      counts.increment("{[ann, bo, di].map(founder => founder.get("/group").int_at("number"))}")
+    })
+  }
+
+  expect counts.size == 6 and counts.all((_, count) => 6 <= count <= 36)
+}
+
 test "the lottery gives each group its own number and turn, once" {
   with_server(() => {
     students = [enroll("ann"), enroll("bo"), enroll("cy")]
