@@ -47,6 +47,19 @@ test "an invitation can end before it's accepted" {
   })
 }
 
+test "inviting someone again gives them another 72 hours" {
+  with_server(() => {
+    (ann, bo) = (enroll("ann"), enroll("bo"))
+    group = form_group([ann])
+    for _ in 0..2 {
+      expect send_invitation(ann, "bo").status() == 201
+      move_clock(72h - 1m)
+    }
+
+    expect join(bo, group).status() == 200
+  })
+}
+
 test "a student who accepts two invitations at once joins one group, and keeps the other invitation" {
   with_server(() => {
     hosts = [enroll("ann"), enroll("bo")]
@@ -73,5 +86,24 @@ test "a group has at most 100 live invitations and 50 members" {
 
     for other in others[..49] { expect join(other, group).status() == 200 }
     expect outcome(join(others[49], group)) == "409 group_full"
+  })
+}
+
+test "an invitation that expires makes room for another, and the live ones still count" {
+  set_time_limit(120s)
+  with_server(() => {
+    ann = enroll("ann")
+    _ = form_group([ann])
+    others = List.filled_by(102, i => enroll("s{i}"))
+    expect send_invitation(ann, "s0").status() == 201
+    move_clock(1h)
+    for other in others[1..100] { expect send_invitation(ann, other.name).status() == 201 }
+
+    move_clock(71h - 1m)
+    expect outcome(send_invitation(ann, "s100")) == "409 too_many"
+    move_clock(1m)
+    expect outcome(send_invitation(ann, "s100")) == "201"
+    expect outcome(send_invitation(ann, "s101")) == "409 too_many"
+    expect ann.get("/group/invitations").int_at("items.size") == 100
   })
 }
