@@ -55,9 +55,10 @@ These are proved of every change that any route saves (src/rules.stet), taking t
 - Before the cutoff, each accessible suite that's picked, or that a swap touches, has an approved resident afterward.
 - Only you can add your consent to a swap, its moves never change, and it never changes again once it's done, declined or superseded.
 - A swap is marked done only in the swap period, with every mover's consent, and with each of them moved as it says. Nothing else moves anyone into or out of a suite that's taken.
+- Only the coordinator changes approvals. Only staff change the suites and the schedule, draw the lottery, enroll a student, or replace someone else's token.
 
 Nobody can have two beds, because the data holds one group for each student, and one suite for each group.
 
-**Checked on every change:** no two groups share a number, only the coordinator changes approvals, and only staff change the suites and the schedule or draw the lottery.
+**Checked on every change:** no two groups share a number.
 
 **Only tested:** that fair requests succeed (against a plain model), sign-in and who may read what, that approvals stay private, that the lottery is even, the other ways that invitations and swaps end, changes to the schedule, the limits, and what survives crashes and overlapping requests. test/largest.stet runs the largest lottery and the largest swap through the built server.

@@ -6,6 +6,7 @@ import settings
 import server/auth
 import server/config
 import server/http { SignedIn }
+import server/saved_state { Tx }
 import server/verbs { NoDatabase }
 import ./state { database }
 
@@ -45,10 +46,18 @@ fn as_official(proof: auth.Proof, role: Role) -> auth.SignIn<Text> {
   auth.by_proof_lookup(proof, it => :found("{role.name}:{it.id}", Int(role)))
 }
 
+fn wrong_role() -> error.Error {
+  error.forbidden("your role can't do this", code: "wrong_role")
+}
+
 fn admit_only(caller: SignedIn<Text>, roles: [Role]) {
-  if not roles.any(role => Int(role) == caller.role) {
-    fail error.forbidden("your role can't do this", code: "wrong_role")
-  }
+  if not roles.any(role => Int(role) == caller.role) { fail wrong_role() }
+}
+
+// A change that uses an official's power begins with this, since the proof of the rules can't see
+// which caller its handler took.
+pub fn check_role(tx: Tx, role: Role) {
+  if tx.role != Int(role) { fail wrong_role() }
 }
 
 pub check Staff { pub caller: SignedIn<Text> }

@@ -26,6 +26,7 @@ fn list(_: Coordinator, request: Request, wanted: Wanted) -> Listing<ApprovalVie
 
 fn approve(coordinator: Coordinator, request: Request, student: Str) -> Response {
   database.write(request, coordinator.caller, (state, tx) => {
+    access.check_role(tx, :coordinator)
     if not state.students.has(student) { fail error.not_found() }
     state.set_approval(student, Approval { by: tx.user_id, at: tx.now })
     http.empty(204)
@@ -33,7 +34,8 @@ fn approve(coordinator: Coordinator, request: Request, student: Str) -> Response
 }
 
 fn withdraw(coordinator: Coordinator, request: Request, student: Str) -> Response {
-  database.write(request, coordinator.caller, (state, _) => {
+  database.write(request, coordinator.caller, (state, tx) => {
+    access.check_role(tx, :coordinator)
     if not state.all_approvals().has(student) { fail error.not_found() }
     state.set_approval(student, none)
     http.empty(204)

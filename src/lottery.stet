@@ -20,6 +20,7 @@ fn show(_: SignedIn<Text>, request: Request) -> LotteryView {
 
 fn draw(staff: Staff, request: Request) -> Response {
   database.write(request, staff.caller, (state, tx) => {
+    access.check_role(tx, :staff)
     if state.turns is not none {
       fail error.conflict("the lottery has been drawn", code: "already_drawn")
     }

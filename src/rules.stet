@@ -1,6 +1,6 @@
-// What every change to the stored data has to obey, whichever route makes it. Each rule is tested
-// before a change is saved, and those with a `proved require` are also proved for every route. They
-// don't call the routes' helpers, so that one slip can't get past both.
+// What every change to the stored data has to obey, whichever route makes it. Each rule is proved
+// for every route, and is also tested before a change is saved. They don't call the routes'
+// helpers, so that one slip can't get past both.
 part of state
 
 pub State is saved_state.Stored {
@@ -73,7 +73,23 @@ pub State is saved_state.Stored {
     )
     proved require settled
 
-    tx.guard_rule("each role keeps to its own powers", is_within_role(before, after, tx.role))
+    by_coordinator = tx.keeps_rule(
+      "only the coordinator changes approvals",
+      tx.role == Int(Role.coordinator) or keeps_approvals(before, after),
+    )
+    proved require by_coordinator
+
+    by_staff = tx.keeps_rule(
+      "only staff change the suites and the schedule, or draw the lottery",
+      tx.role == Int(Role.staff) or keeps_arrangements(before, after),
+    )
+    proved require by_staff
+
+    own_token = tx.keeps_rule(
+      "only staff enroll a student, or replace another's token",
+      enrollments_are_guarded(before, after, tx.user_id, tx.role),
+    )
+    proved require own_token
   }
 
   // A token may be replaced while a request that used it is still running.
@@ -223,12 +239,19 @@ fn all_groups_with_moves(before: State, after: State, rule: fn(Str) -> Bool) -> 
 fn head_count(state: State, group: Str) -> Int { state.memberships.count_by(it => it.group, group) }
 fn holder_count(state: State, suite: Str) -> Int { state.groups.count_by(it => it.suite, suite) }
 
-fn is_within_role(before: State, after: State, role: Int) -> Bool {
-  keeps_approvals = after.approvals.all_changes(before.approvals, (_, _, _) => false)
-  keeps_arrangements = after.suites.all_changes(before.suites, (_, _, _) => false)
+fn keeps_approvals(before: State, after: State) -> Bool {
+  after.approvals.all_changes(before.approvals, (_, _, _) => false)
+}
+
+fn keeps_arrangements(before: State, after: State) -> Bool {
+  after.suites.all_changes(before.suites, (_, _, _) => false)
     and after.schedule == before.schedule
     and after.turns == before.turns
+}
 
-  (keeps_approvals or role == Int(Role.coordinator))
-    and (keeps_arrangements or role == Int(Role.staff))
+// Whoever could set a student's token could agree to anything in their name.
+fn enrollments_are_guarded(before: State, after: State, caller: Str, role: Int) -> Bool {
+  after.students.all_changes(before.students, (student, old_row, new_row) => {
+    new_row is not none and (role == Int(Role.staff) or (student == caller and old_row is not none))
+  })
 }

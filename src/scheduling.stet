@@ -19,6 +19,7 @@ fn show(_: SignedIn<Text>, request: Request) -> Schedule {
 
 fn set(staff: Staff, request: Request, new: Schedule) -> Response {
   database.write(request, staff.caller, (state, tx) => {
+    access.check_role(tx, :staff)
     if state.turns is some(turns) {
       current = state.schedule else panic("the lottery isn't drawn without a schedule")
       if not is_fair_change(current, new, tx.now) {

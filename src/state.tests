@@ -62,16 +62,52 @@ test "the lottery is drawn once" {
   expect broken_rule(once, "di", state => state.groups.put("late", first)) == rule
 }
 
-test "each role keeps to its own powers" {
-  caller = each("ann", "staff:sam", "coordinator:cleo")
-  rule = "each role keeps to its own powers"
-  approving = broken_rule(sample(), caller, state => state.approve("ann"))
-  expect approving == if caller == "coordinator:cleo" { "" } else { rule }
+const callers: [Str] = ["ann", "staff:sam", "coordinator:cleo"]
 
+test "only the coordinator changes approvals" {
+  caller = each(callers)
+  expected = if caller == "coordinator:cleo" {
+    ""
+  } else {
+    "only the coordinator changes approvals"
+  }
+
+  var before = sample()
+  before.approve("bo")
+  expect broken_rule(before, caller, state => state.approve("ann")) == expected
+  expect broken_rule(before, caller, state => state.approvals.remove("bo")) == expected
+}
+
+test "only staff change the suites and the schedule, or draw the lottery" {
+  caller = each(callers)
+  rule = "only staff change the suites and the schedule, or draw the lottery"
+  expected = if caller == "staff:sam" { "" } else { rule }
   suite = Suite { name: "Ash", beds: 1, accessible: false }
-  unless_staff = if caller == "staff:sam" { "" } else { rule }
-  expect broken_rule(sample(), caller, state => state.suites.put("ash", suite)) == unless_staff
-  expect broken_rule(sample(), caller, state => { state.turns = 2 }) == unless_staff
+  expect broken_rule(sample(), caller, state => state.suites.put("ash", suite)) == expected
+  expect broken_rule(sample(), caller, state => { state.schedule = drawn().schedule }) == expected
+  expect broken_rule(sample(), caller, state => { state.turns = 2 }) == expected
+}
+
+fn State.set_token(edit self, student: Str, take token_hash: Text) {
+  @students.put(student, Enrollment { name: "A Student", token_hash })
+}
+
+test "only staff enroll a student, or replace another's token" {
+  rule = "only staff enroll a student, or replace another's token"
+  var before = sample()
+  before.set_token("bo", "old")
+  for (caller, student, expected) in [
+    ("staff:sam", "ann", ""),
+    ("ann", "ann", rule),
+    ("staff:sam", "bo", ""),
+    ("bo", "bo", ""),
+    ("ann", "bo", rule),
+    ("coordinator:cleo", "bo", rule),
+  ] {
+    expect broken_rule(before, caller, state => state.set_token(student, "new")) == expected
+  }
+
+  expect broken_rule(before, "staff:sam", state => state.students.remove("bo")) == rule
 }
 
 // The lottery has been drawn, so "pair" may pick from 100, and "solo" from 110.

@@ -25,7 +25,8 @@ data StudentView is Json { id: Text, name: Text }
 
 fn add(staff: Staff, request: Request, new: NewStudent) -> Response {
   token = auth.new_token()
-  database.write(request, staff.caller, (state, _) => {
+  database.write(request, staff.caller, (state, tx) => {
+    access.check_role(tx, :staff)
     if state.students.has(new.id) {
       fail error.conflict("a student already has that id", code: "id_taken")
     }
@@ -62,6 +63,7 @@ fn replace_own_token(student: Student, request: Request) -> Response {
 fn replace_token(caller: SignedIn<Text>, request: Request, id: Str) -> Response {
   token = auth.new_token()
   database.write(request, caller, (state, tx) => {
+    if id != tx.user_id { access.check_role(tx, :staff) }
     tx.allow_when_full()  // A stolen token has to be stopped even then.
     is_enrolled = state.students.update(id, row => { row.token_hash = codec.hex(token.hash) })
     if not is_enrolled { fail error.not_found() }

@@ -36,7 +36,8 @@ fn list(_: SignedIn<Text>, request: Request, wanted: Wanted) -> Listing<SuiteVie
 }
 
 fn enter(staff: Staff, request: Request, id: Id, body: SuiteBody) -> Response {
-  database.write(request, staff.caller, (state, _) => {
+  database.write(request, staff.caller, (state, tx) => {
+    access.check_role(tx, :staff)
     check_vacant(state, id)
     status: u16 = if state.suites.has(id) { 200 } else { 201 }
     suite = Suite { name: body.name, beds: body.beds, accessible: body.accessible }
@@ -46,7 +47,8 @@ fn enter(staff: Staff, request: Request, id: Id, body: SuiteBody) -> Response {
 }
 
 fn remove(staff: Staff, request: Request, id: Str) -> Response {
-  database.write(request, staff.caller, (state, _) => {
+  database.write(request, staff.caller, (state, tx) => {
+    access.check_role(tx, :staff)
     if not state.suites.has(id) { fail error.not_found() }
     check_vacant(state, id)
     state.suites.remove(id)
