@@ -50,6 +50,7 @@ A list is `{"items", "next"}`, and `?from=NEXT` gets its next page. A refusal is
 ## What's proved
 These are proved of every change that any route saves (src/rules.stet), taking the store library's word for how its tables work:
 - A student joins or leaves a group only by their own request, or by a swap that they agreed to. Joining an existing group any other way takes an invitation that hasn't expired.
+- The lottery is drawn between `groups_due` and `picking_opens`, and numbers all of the groups from 1, with no gaps or ties.
 - A group's number doesn't change after the draw, and there's no second draw.
 - A group picks at a member's request, between the start of its turn and the close. It takes one vacant suite, fills it exactly, and keeps it. From then on the suite's details and the group's size stay the same.
 - Before the cutoff, each accessible suite that's picked, or that a swap touches, has an approved resident afterward.
@@ -58,7 +59,5 @@ These are proved of every change that any route saves (src/rules.stet), taking t
 - Only the coordinator changes approvals. Only staff change the suites and the schedule, draw the lottery, enroll a student, or replace someone else's token.
 
 Nobody can have two beds, because the data holds one group for each student, and one suite for each group.
-
-**Checked on every change:** no two groups share a number.
 
 **Only tested:** that fair requests succeed (against a plain model), sign-in and who may read what, that approvals stay private, that the lottery is even, the other ways that invitations and swaps end, changes to the schedule, the limits, and what survives crashes and overlapping requests. test/largest.stet runs the largest lottery and the largest swap through the built server.

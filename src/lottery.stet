@@ -5,7 +5,7 @@ import server/http { Created, Reply, Request, Response, SignedIn }
 import server/verbs { Verbs }
 import ./access { Staff }
 import ./scheduling
-import ./state { database }
+import ./state { database, State }
 
 pub fn add_routes(edit router: http.Router<Text>) {
   router.read("GET /lottery", show)
@@ -32,23 +32,47 @@ fn draw(staff: Staff, request: Request) -> Response {
       fail error.conflict("draw between groups_due and picking_opens", code: "not_time_to_draw")
     }
 
-    order = shuffled(state.groups.all().keys())
-    scheduling.check_turns_fit(schedule, order.size)
-    for place, id in order {
-      is_found = state.groups.update(id, group => { group.number = place + 1 })
-      if not is_found { panic("the ids have just been read") }
-    }
-
-    state.turns = order.size
-    Created(LotteryView { turns: order.size }).respond()
+    turns = state.groups.size()
+    scheduling.check_turns_fit(schedule, turns)
+    number_groups(edit state)
+    state.turns = turns
+    Created(LotteryView { turns }).respond()
   })
 }
 
-// A Fisher-Yates shuffle. It doesn't use `random.Rng`, whose seeds can't reach every order.
-fn shuffled(ids: [Text]) -> List<Text> {
-  claim is_permutation(result, ids)
+fn number_groups(edit state: State) {
+  claim is_permutation(state.numbers(), range_list(1, (old state).groups.size() + 1))
+  claim state.groups.size() == (old state).groups.size()
+  claim changes_only_numbers(old state, state)
 
-  var order = copy ids
+  ids = state.groups.all().keys()
+  in_order = List.filled_by(ids.size, i => i + 1)
+  numbers = shuffled(in_order)
+  for done, id in ids {
+    invariant changes_only_numbers(old state, state)
+    invariant state.groups.entries().size == ids.size
+    invariant every i in 0..ids.size { state.groups.entries()[i].0 == ids[i] }
+    invariant every i in 0..done { state.groups.row(ids[i])?.number == numbers[i] }
+
+    is_found = state.groups.update(id, group => { group.number = numbers[done] })
+    if not is_found { panic("the ids have just been read") }
+  }
+
+  prove state.numbers() == numbers
+  prove in_order == range_list(1, ids.size + 1)
+}
+
+spec fn changes_only_numbers(before: State, after: State) -> Bool {
+  every id: Text {
+    after.groups.row(id).map(it => it.suite) == before.groups.row(id).map(it => it.suite)
+  }
+}
+
+// A Fisher-Yates shuffle. It doesn't use `random.Rng`, whose seeds can't reach every order.
+fn shuffled(numbers: [Int]) -> List<Int> {
+  claim is_permutation(result, numbers)
+
+  var order = copy numbers
   for last in 1..order.size { order.swap(last, Random.below(last + 1)) }
   order
 }

@@ -33,6 +33,18 @@ pub State is saved_state.Stored {
     drawn_once = tx.keeps_rule("the lottery is drawn once", numbers_are_final(before, after))
     proved require drawn_once
 
+    on_time = tx.keeps_rule(
+      "the lottery is drawn between groups_due and picking_opens",
+      draw_is_on_time(before, after, tx.now),
+    )
+    proved require on_time
+
+    numbered = tx.keeps_rule(
+      "the draw numbers all of the groups from 1, with no gaps or ties",
+      draw_numbers_every_group(before, after),
+    )
+    proved require numbered
+
     in_turn = tx.keeps_rule(
       "a group picks for itself, in its turn",
       picks_are_in_turn(before, after, tx.user_id, tx.now),
@@ -125,9 +137,37 @@ fn joiners_are_invited(before: State, after: State, now: Moment) -> Bool {
   })
 }
 
+fn is_the_draw(before: State, after: State) -> Bool {
+  before.turns is none and after.turns is not none
+}
+
+fn draw_is_on_time(before: State, after: State, now: Moment) -> Bool {
+  not is_the_draw(before, after)
+    or (after.schedule is some(it) and it.groups_due <= now < it.picking_opens)
+}
+
+fn draw_numbers_every_group(before: State, after: State) -> Bool {
+  if not is_the_draw(before, after) { return true }
+  after.turns == after.groups.size()
+    and is_numbered_from_one(after)
+    and after.groups.all_changes(before.groups, (_, old_group, new_group) => {
+      old_group is not none and new_group is not none
+    })
+}
+
+// There are as many numbers as groups, so if none is used twice, none is skipped.
+fn is_numbered_from_one(state: State) -> Bool {
+  claim if is_permutation(state.numbers(), range_list(1, state.groups.size() + 1)) { result }
+
+  numbers = state.groups.all().to_list().map(((_, group)) => group.number else 0)
+  prove numbers == state.numbers()
+  proof permutation_distinct(numbers, range_list(1, numbers.size + 1), x => x)
+  proof permutation_has_same_items(numbers, range_list(1, numbers.size + 1))
+  numbers.all(number => 1 <= number <= numbers.size) and Set.of(numbers).size == numbers.size
+}
+
 fn numbers_are_final(before: State, after: State) -> Bool {
-  is_the_draw = before.turns is none and after.turns is not none
-  if is_the_draw { return true }
+  if is_the_draw(before, after) { return true }
   after.turns == before.turns
     and after.groups.all_changes(before.groups, (_, old_group, new_group) => {
       new_group is none or new_group?.number == old_group?.number

@@ -116,6 +116,11 @@ pub spec fn State.growth(self, before: State, group: Text) -> Int? {
   @memberships.sum_change(before.memberships, row => Int(row.group == group))
 }
 
+// Each group's number, or 0 if it has none, in the order of their ids.
+pub spec fn State.numbers(self) -> [Int] {
+  @groups.entries().map(((_, group)) => group.number else 0)
+}
+
 pub fn State.suite_of(self, student: Str) -> Text? {
   @group((try @memberships.get(student)).group).suite
 }

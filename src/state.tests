@@ -11,9 +11,20 @@ fn State.approve(edit self, student: Str) {
   @approvals.put(student, Approval { by: "coordinator:cleo", at: at(0) })
 }
 
+fn sample_schedule() -> Schedule {
+  Schedule {
+    groups_due: at(60),
+    picking_opens: at(100),
+    turn_seconds: 10,
+    swaps_open: at(200),
+    closes: at(400),
+    accessible_cutoff: at(300),
+  }
+}
+
 // Ann and Bo are in the group "pair", and Cy is alone in "solo". Di is invited to "pair".
 fn sample() -> State {
-  var state = State {}
+  var state = State { schedule: sample_schedule() }
   for group in ["pair", "solo"] { state.groups.put(group, Group {}) }
   for (student, group) in [("ann", "pair"), ("bo", "pair"), ("cy", "solo")] {
     state.join(student, group)
@@ -47,19 +58,50 @@ test "nobody gets into a group uninvited" {
   expect broken_rule(sample(), "di", state => state.join("di", "pair"), now: 50) == rule
 }
 
+fn State.draw(edit self, pair: Int? = 1, solo: Int? = 2, turns: Size = 2) {
+  @groups.put("pair", Group { number: pair })
+  @groups.put("solo", Group { number: solo })
+  @turns = turns
+}
+
 test "the lottery is drawn once" {
   rule = "the lottery is drawn once"
   first = Group { number: 1 }
   expect broken_rule(sample(), "staff:sam", state => state.groups.put("pair", first)) == rule
-  expect broken_rule(sample(), "staff:sam", state => {
-    state.groups.put("pair", first)
-    state.turns = 2
-  }) == ""
+  expect broken_rule(sample(), "staff:sam", state => state.draw(), 60) == ""
 
   once = State { ..sample(), turns: 2 }
   expect broken_rule(once, "staff:sam", state => { state.turns = none }) == rule
   expect broken_rule(once, "staff:sam", state => state.groups.put("pair", first)) == rule
   expect broken_rule(once, "di", state => state.groups.put("late", first)) == rule
+}
+
+test "the lottery is drawn between groups_due and picking_opens" {
+  rule = "the lottery is drawn between groups_due and picking_opens"
+  for (now, expected) in [(59, rule), (60, ""), (99, ""), (100, rule)] {
+    expect broken_rule(sample(), "staff:sam", state => state.draw(), now) == expected
+  }
+
+  unscheduled = State { ..sample(), schedule: none }
+  expect broken_rule(unscheduled, "staff:sam", state => state.draw(), 60) == rule
+}
+
+test "the draw numbers all of the groups from 1, with no gaps or ties" {
+  rule = "the draw numbers all of the groups from 1, with no gaps or ties"
+  numbers: [Int?] = [none, 0, 1, 2, 3]
+  for pair in numbers {
+    for solo in numbers {
+      is_fair = (pair == 1 and solo == 2) or (pair == 2 and solo == 1)
+      expect broken_rule(sample(), "staff:sam", state => state.draw(pair, solo), 60)
+        == if is_fair { "" } else { rule }
+    }
+  }
+
+  expect broken_rule(sample(), "staff:sam", state => state.draw(turns: 3), 60) == rule
+  expect broken_rule(sample(), "staff:sam", state => {
+    state.draw(turns: 3)
+    state.groups.put("made-up", Group { number: 3 })
+  }, 60) == rule
 }
 
 const callers: [Str] = ["ann", "staff:sam", "coordinator:cleo"]
@@ -84,8 +126,8 @@ test "only staff change the suites and the schedule, or draw the lottery" {
   expected = if caller == "staff:sam" { "" } else { rule }
   suite = Suite { name: "Ash", beds: 1, accessible: false }
   expect broken_rule(sample(), caller, state => state.suites.put("ash", suite)) == expected
-  expect broken_rule(sample(), caller, state => { state.schedule = drawn().schedule }) == expected
-  expect broken_rule(sample(), caller, state => { state.turns = 2 }) == expected
+  expect broken_rule(sample(), caller, state => { state.schedule = none }) == expected
+  expect broken_rule(sample(), caller, state => state.draw(), 60) == expected
 }
 
 fn State.set_token(edit self, student: Str, take token_hash: Text) {
@@ -112,17 +154,8 @@ test "only staff enroll a student, or replace another's token" {
 
 // The lottery has been drawn, so "pair" may pick from 100, and "solo" from 110.
 fn drawn() -> State {
-  schedule = Schedule {
-    groups_due: at(60),
-    picking_opens: at(100),
-    turn_seconds: 10,
-    swaps_open: at(200),
-    closes: at(400),
-    accessible_cutoff: at(300),
-  }
-
-  var state = State { ..sample(), schedule, turns: 2 }
-  for number, id in ["pair", "solo"] { state.groups.put(id, Group { number: number + 1 }) }
+  var state = sample()
+  state.draw()
   for (id, beds) in [("double", 2), ("single", 1), ("ramp", 1)] {
     state.suites.put(id, Suite { name: id, beds, accessible: id == "ramp" })
   }
