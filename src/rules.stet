@@ -30,6 +30,12 @@ pub State is saved_state.Stored {
     )
     proved require invited
 
+    by_member = tx.keeps_rule(
+      "only a member invites to a group, and for 72 hours",
+      invitations_are_from_members(before, after, tx.user_id, tx.now),
+    )
+    proved require by_member
+
     drawn_once = tx.keeps_rule("the lottery is drawn once", numbers_are_final(before, after))
     proved require drawn_once
 
@@ -85,6 +91,15 @@ pub State is saved_state.Stored {
     )
     proved require settled
 
+    closed = tx.keeps_rule(
+      "a group with a number gains members only by a swap",
+      numbered_groups_are_closed(before, after),
+    )
+    proved require closed
+
+    lasting = tx.keeps_rule("a group lasts until it's empty", only_empty_groups_end(before, after))
+    proved require lasting
+
     by_coordinator = tx.keeps_rule(
       "only the coordinator changes approvals",
       tx.role == Int(Role.coordinator) or keeps_approvals(before, after),
@@ -134,6 +149,29 @@ fn joiners_are_invited(before: State, after: State, now: Moment) -> Bool {
     is_founder = not before.groups.has(group)
     is_invited = before.invitations.get((student, group)) is some(it) and now < it.expires
     is_founder or is_invited or is_swapped(before, after, student)
+  })
+}
+
+fn invitations_are_from_members(before: State, after: State, caller: Str, now: Moment) -> Bool {
+  after.invitations.all_changes(before.invitations, ((_, group), _, new) => {
+    invitation = new else return true
+    before.memberships.get(caller)?.group == group
+      and invitation.invited_by == caller
+      and invitation.expires == now + 72h
+  })
+}
+
+fn numbered_groups_are_closed(before: State, after: State) -> Bool {
+  after.memberships.all_changes(before.memberships, (student, _, new) => {
+    group = new?.group else return true
+    after.groups.get(group)?.number is none or is_swapped(before, after, student)
+  })
+}
+
+// Otherwise its members could lose their number along with it.
+fn only_empty_groups_end(before: State, after: State) -> Bool {
+  after.groups.all_changes(before.groups, (id, _, new_group) => {
+    new_group is not none or head_count(after, id) == 0
   })
 }
 

@@ -58,6 +58,22 @@ test "nobody gets into a group uninvited" {
   expect broken_rule(sample(), "di", state => state.join("di", "pair"), now: 50) == rule
 }
 
+test "only a member invites to a group, and for 72 hours" {
+  rule = "only a member invites to a group, and for 72 hours"
+  for (caller, invited_by, lifetime, expected) in [
+    ("bo", "bo", 72h, ""),
+    ("di", "di", 72h, rule),
+    ("cy", "cy", 72h, rule),
+    ("bo", "ann", 72h, rule),
+    ("bo", "bo", 73h, rule),
+    ("bo", "bo", 71h, rule),
+  ] {
+    invitation = Invitation { invited_by, expires: at(0) + lifetime }
+    expect broken_rule(sample(), caller, state => state.invitations.put(("di", "pair"), invitation))
+      == expected
+  }
+}
+
 fn State.draw(edit self, pair: Int? = 1, solo: Int? = 2, turns: Size = 2) {
   @groups.put("pair", Group { number: pair })
   @groups.put("solo", Group { number: solo })
@@ -161,6 +177,24 @@ fn drawn() -> State {
   }
 
   state
+}
+
+test "a group with a number gains members only by a swap" {
+  rule = "a group with a number gains members only by a swap"
+  expect broken_rule(drawn(), "di", state => state.join("di", "pair")) == rule
+  expect broken_rule(drawn(), "bo", state => state.memberships.remove("bo")) == ""
+}
+
+test "a group lasts until it's empty" {
+  for (caller, group, expected) in [
+    ("bo", "pair", "a group lasts until it's empty"),
+    ("cy", "solo", ""),
+  ] {
+    expect broken_rule(drawn(), caller, state => {
+      state.memberships.remove(caller)
+      state.groups.remove(group)
+    }) == expected
+  }
 }
 
 fn State.house(edit self, group: Str, suite: Text?) {
