@@ -52,6 +52,7 @@ These are proved of every change that any route saves (src/rules.stet), taking t
 - A student joins or leaves a group only by their own request, or by a swap that they agreed to. Joining an existing group any other way takes an invitation that hasn't expired, which only a member can send, and which is for 72 hours.
 - The lottery is drawn between `groups_due` and `picking_opens`, and numbers all of the groups from 1, with no gaps or ties.
 - A group's number doesn't change after the draw, and there's no second draw. A group lasts until it's empty, and one with a number gains members only by a swap.
+- After the draw, turns move only while the old and the new `picking_opens` are both to come, and every turn ends by `swaps_open`.
 - A group picks at a member's request, between the start of its turn and the close. It takes one vacant suite, fills it exactly, and keeps it. From then on the suite's details and the group's size stay the same.
 - Before the cutoff, each accessible suite that's picked, or that a swap touches, has an approved resident afterward.
 - Only you can add your consent to a swap, its moves never change, and it never changes again once it's done, declined or superseded.

@@ -51,6 +51,15 @@ pub State is saved_state.Stored {
     )
     proved require numbered
 
+    steady = tx.keeps_rule(
+      "after the draw, turns move only while they're all to come",
+      turns_stay_put(before, after, tx.now),
+    )
+    proved require steady
+
+    in_time = tx.keeps_rule("every turn ends by swaps_open", turns_fit(before, after))
+    proved require in_time
+
     in_turn = tx.keeps_rule(
       "a group picks for itself, in its turn",
       picks_are_in_turn(before, after, tx.user_id, tx.now),
@@ -210,6 +219,21 @@ fn numbers_are_final(before: State, after: State) -> Bool {
     and after.groups.all_changes(before.groups, (_, old_group, new_group) => {
       new_group is none or new_group?.number == old_group?.number
     })
+}
+
+fn turns_stay_put(before: State, after: State, now: Moment) -> Bool {
+  if before.turns is none or after.schedule == before.schedule { return true }
+  was = before.schedule else return false
+  new = after.schedule else return false
+  (new.picking_opens, new.turn_seconds) == (was.picking_opens, was.turn_seconds)
+    or (now < was.picking_opens and now < new.picking_opens)
+}
+
+fn turns_fit(before: State, after: State) -> Bool {
+  if after.turns == before.turns and after.schedule == before.schedule { return true }
+  turns = after.turns else return true
+  after.schedule is some(it)
+    and it.picking_opens + Duration.from_seconds(it.turn_seconds) * turns <= it.swaps_open
 }
 
 fn picks_are_in_turn(before: State, after: State, caller: Str, now: Moment) -> Bool {

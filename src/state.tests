@@ -197,6 +197,36 @@ test "a group lasts until it's empty" {
   }
 }
 
+fn rescheduling(before: State, new: Schedule?, now: Int) -> Text {
+  broken_rule(before, "staff:sam", state => { state.schedule = new }, now)
+}
+
+test "after the draw, turns move only while they're all to come" {
+  rule = "after the draw, turns move only while they're all to come"
+  usual = sample_schedule()
+  for (new, last_chance) in [
+    (Schedule { ..usual, picking_opens: at(110) }, 99),
+    (Schedule { ..usual, picking_opens: at(90) }, 89),
+    (Schedule { ..usual, turn_seconds: 20 }, 99),
+  ] {
+    expect rescheduling(drawn(), new, last_chance) == ""
+    expect rescheduling(drawn(), new, last_chance + 1) == rule
+    expect rescheduling(sample(), new, last_chance + 1) == ""
+  }
+
+  expect rescheduling(drawn(), none, 70) == rule
+  expect rescheduling(drawn(), Schedule { ..usual, closes: at(500) }, 150) == ""
+}
+
+test "every turn ends by swaps_open" {
+  for (swaps_open, expected) in [(119, "every turn ends by swaps_open"), (120, "")] {
+    schedule = Schedule { ..sample_schedule(), swaps_open: at(swaps_open) }
+    expect rescheduling(drawn(), schedule, 70) == expected
+    expect broken_rule(State { ..sample(), schedule }, "staff:sam", state => state.draw(), 70)
+      == expected
+  }
+}
+
 fn State.house(edit self, group: Str, suite: Text?) {
   expect @groups.update(group, it => { it.suite = suite })
 }
