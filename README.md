@@ -59,6 +59,8 @@ These are proved of every change that any route saves (src/rules.stet), taking t
 - A swap is marked done only in the swap period, with every mover's consent, and with each of them moved as it says. Nothing else moves anyone into or out of a suite that's taken.
 - Only the coordinator changes approvals. Only staff change the suites and the schedule, draw the lottery, enroll a student, or replace someone else's token.
 
+**The lottery is even** (src/lottery.stet), if the system's random numbers are. The numbers that `number_groups` saves depend only on how many groups there are and on one set of rolls, and no two sets of rolls give the same order. That there are as many sets as orders is left to arithmetic. That the route saves those numbers untouched is only tested, over 120 draws.
+
 Nobody can have two beds, because the data holds one group for each student, and one suite for each group.
 
-**Only tested:** that fair requests succeed (against a plain model), sign-in and who may read what, that approvals stay private, that the lottery is even, the other ways that invitations and swaps end, changes to the schedule, the limits, and what survives crashes and overlapping requests. test/largest.stet runs the largest lottery and the largest swap through the built server.
+**Only tested:** that fair requests succeed (against a plain model), sign-in and who may read what, that approvals stay private, the other ways that invitations and swaps end, changes to the schedule, the limits, and what survives crashes and overlapping requests. test/largest.stet runs the largest lottery and the largest swap through the built server.

@@ -1,6 +1,7 @@
 // Staff draw the lottery, which gives each group a number. Every order is equally likely.
 import error
 import json { Json }
+import random
 import server/http { Created, Reply, Request, Response, SignedIn }
 import server/verbs { Verbs }
 import ./access { Staff }
@@ -41,13 +42,18 @@ fn draw(staff: Staff, request: Request) -> Response {
 }
 
 fn number_groups(edit state: State) {
+  // The numbers depend on nothing but how many groups there are, and one set of rolls.
+  claim roll_for.calls.size == 1
+  claim any roll_for(groups) returned rolls {
+    groups == state.groups.size() and state.numbers() == order_from(groups, rolls)
+  }
+
   claim is_permutation(state.numbers(), range_list(1, (old state).groups.size() + 1))
   claim state.groups.size() == (old state).groups.size()
   claim changes_only_numbers(old state, state)
 
   ids = state.groups.all().keys()
-  in_order = List.filled_by(ids.size, i => i + 1)
-  numbers = shuffled(in_order)
+  numbers = shuffled(ids.size, roll_for(ids.size))
   for done, id in ids {
     invariant changes_only_numbers(old state, state)
     invariant state.groups.entries().size == ids.size
@@ -59,7 +65,6 @@ fn number_groups(edit state: State) {
   }
 
   prove state.numbers() == numbers
-  prove in_order == range_list(1, ids.size + 1)
 }
 
 spec fn changes_only_numbers(before: State, after: State) -> Bool {
@@ -68,11 +73,60 @@ spec fn changes_only_numbers(before: State, after: State) -> Bool {
   }
 }
 
-// A Fisher-Yates shuffle. It doesn't use `random.Rng`, whose seeds can't reach every order.
-fn shuffled(numbers: [Int]) -> List<Int> {
-  claim is_permutation(result, numbers)
+// One roll for each group but the first: from 0 to 1, then from 0 to 2, and so on.
+fn roll_for(groups: Size) -> List<Int> {
+  claim Random.below.calls.map(call => call.args.n) == range_list(2, groups + 1)
+  claim result.map(roll => some(roll)) == Random.below.calls.map(call => call.result)
+  claim are_rolls_for(groups, result)
 
-  var order = copy numbers
-  for last in 1..order.size { order.swap(last, Random.below(last + 1)) }
-  order
+  var rolls = List<Int>()
+  for last in 1..groups {
+    invariant rolls.size == last - 1 and random.are_valid_swaps(rolls)
+    invariant Random.below.calls.map(call => call.args.n) == range_list(2, last + 1)
+    invariant rolls.map(roll => some(roll)) == Random.below.calls.map(call => call.result)
+
+    rolls.push(Random.below(last + 1))
+  }
+
+  rolls
+}
+
+spec fn are_rolls_for(groups: Int, rolls: [Int]) -> Bool {
+  rolls.size == max(groups - 1, 0) and random.are_valid_swaps(rolls)
+}
+
+// The numbers from 1, after a Fisher-Yates shuffle. It doesn't use `random.Rng`, whose seeds can't
+// reach every order.
+fn shuffled(groups: Size, rolls: [Int]) -> List<Int> {
+  proved require are_rolls_for(groups, rolls)
+  claim result == order_from(groups, rolls)
+  claim is_permutation(result, range_list(1, groups + 1))
+
+  var numbers = List.filled_by(groups, i => i + 1)
+  prove numbers == range_list(1, groups + 1)
+  for at in reverse 0..rolls.size {
+    invariant numbers.size == groups and is_permutation(numbers, range_list(1, groups + 1))
+    invariant random.apply_swaps(numbers, rolls[..at]) == order_from(groups, rolls)
+
+    numbers.swap(at + 1, rolls[at])
+  }
+
+  numbers
+}
+
+spec fn order_from(groups: Int, rolls: [Int]) -> [Int] {
+  random.apply_swaps(range_list(1, groups + 1), rolls)
+}
+
+// For n groups there are n! ways for the rolls to fall, all equally likely, and n! orders. So if no
+// two give the same order, each order has the same chance.
+pub proof fn each_order_has_its_own_rolls(groups: Size, some_rolls: [Int], other_rolls: [Int]) {
+  require are_rolls_for(groups, some_rolls), are_rolls_for(groups, other_rolls)
+  claim if order_from(groups, some_rolls) == order_from(groups, other_rolls) {
+    some_rolls == other_rolls
+  }
+
+  if groups > 0 {
+    random.different_swaps_give_different_orders(range_list(1, groups + 1), some_rolls, other_rolls)
+  }
 }

@@ -11,7 +11,7 @@ with scenarios
 
 test "every order of three groups is about as likely" {
   var counts = Map<Text, Int>()
-  for _ in 0..6_000 { counts.increment("{shuffled([1, 2, 3])}") }
+  for _ in 0..6_000 { counts.increment("{shuffled(3, roll_for(3))}") }
   expect counts.size == 6 and counts.all((_, count) => 880 < count < 1_120)
 }
 
