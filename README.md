@@ -61,6 +61,9 @@ These are proved of every change that any route saves (src/rules.stet), taking t
 
 **The lottery is even** (src/lottery.stet), if the system's random numbers are. The numbers that `number_groups` saves depend only on how many groups there are and on one set of rolls, and no two sets of rolls give the same order. That there are as many sets as orders is left to arithmetic. That the route saves those numbers untouched is only tested, over 120 draws.
 
+**Privacy** (src/privacy.stet):
+- No GET's reply or refusal depends on who is approved, but for the coordinator's `GET /approvals`.
+
 Nobody can have two beds, because the data holds one group for each student, and one suite for each group.
 
 **Only tested:** that fair requests succeed (against a plain model), sign-in and who may read what, that approvals stay private, the other ways that invitations and swaps end, changes to the schedule, the limits, and what survives crashes and overlapping requests. test/largest.stet runs the largest lottery and the largest swap through the built server.

@@ -54,14 +54,18 @@ pub fn view(state: State, id: Str) -> GroupView {
 }
 
 fn list(_: Staff, request: Request, wanted: Wanted) -> Listing<GroupView> {
-  database.read(request, state => {
-    listing(state.groups.all().page(wanted.from, wanted.limit, (id, _) => view(state, id)))
-  })
+  database.read(request, state => page(state, wanted))
+}
+
+pub fn page(state: State, wanted: Wanted) -> Listing<GroupView> {
+  listing(state.groups.all().page(wanted.from, wanted.limit, (id, _) => view(state, id)))
 }
 
 fn show_own(student: Student, request: Request) -> GroupView {
-  database.read(request, state => view(state, group_of(state, student.caller.id).0))
+  database.read(request, state => own_view(state, student.caller.id))
 }
+
+pub fn own_view(state: State, student: Str) -> GroupView { view(state, group_of(state, student).0) }
 
 fn start_own(student: Student, request: Request) -> Response {
   database.write(request, student.caller, (state, tx) => {

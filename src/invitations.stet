@@ -25,8 +25,14 @@ fn is_live(invitation: Invitation, group: Group, now: Moment) -> Bool {
 }
 
 data NewInvitation is Json { student: Id }
-data Sent is Json { student: Text, invited_by: Text, expires: Moment }
-data Received is Json { group: Text, members: List<MemberView>, invited_by: Text, expires: Moment }
+pub data Sent is Json { student: Text, invited_by: Text, expires: Moment }
+
+pub data Received is Json {
+  group: Text,
+  members: List<MemberView>,
+  invited_by: Text,
+  expires: Moment,
+}
 
 fn sent_to(student: Str, invitation: Invitation) -> Sent {
   Sent { student, invited_by: invitation.invited_by, expires: invitation.expires }
@@ -61,25 +67,29 @@ fn invite(student: Student, request: Request, new: NewInvitation) -> Response {
 
 fn list_sent(student: Student, request: Request, wanted: Wanted) -> Listing<Sent> {
   now = Clock.now()
-  database.read(request, state => {
-    (id, group) = group_of(state, student.caller.id)
-    rows = state.invitations.all_with_key(it => it.group, id)
-    listing(rows.page(wanted.from, wanted.limit, ((invitee, _), invitation) => {
-      if is_live(invitation, group, now) { sent_to(invitee, invitation) } else { none }
-    }))
-  })
+  database.read(request, state => sent_page(state, student.caller.id, wanted, now))
+}
+
+pub fn sent_page(state: State, student: Str, wanted: Wanted, now: Moment) -> Listing<Sent> {
+  (id, group) = group_of(state, student)
+  rows = state.invitations.all_with_key(it => it.group, id)
+  listing(rows.page(wanted.from, wanted.limit, ((invitee, _), invitation) => {
+    if is_live(invitation, group, now) { sent_to(invitee, invitation) } else { none }
+  }))
 }
 
 fn list_received(student: Student, request: Request, wanted: Wanted) -> Listing<Received> {
   now = Clock.now()
-  database.read(request, state => {
-    rows = state.invitations.all().under(student.caller.id)
-    listing(rows.page(wanted.from, wanted.limit, ((_, group), invitation) => {
-      if not is_live(invitation, state.group(group), now) { return none }
-      Invitation { invited_by, expires } = invitation
-      Received { group, members: groups.view(state, group).members, invited_by, expires }
-    }))
-  })
+  database.read(request, state => received_page(state, student.caller.id, wanted, now))
+}
+
+pub fn received_page(state: State, student: Str, wanted: Wanted, now: Moment) -> Listing<Received> {
+  rows = state.invitations.all().under(student)
+  listing(rows.page(wanted.from, wanted.limit, ((_, group), invitation) => {
+    if not is_live(invitation, state.group(group), now) { return none }
+    Invitation { invited_by, expires } = invitation
+    Received { group, members: groups.view(state, group).members, invited_by, expires }
+  }))
 }
 
 fn accept(student: Student, request: Request, group: Str) -> Response {

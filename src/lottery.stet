@@ -13,11 +13,13 @@ pub fn add_routes(edit router: http.Router<Text>) {
   router.write("POST /lottery", draw)
 }
 
-data LotteryView is Json { turns: Int }
+pub data LotteryView is Json { turns: Int }
 
 fn show(_: SignedIn<Text>, request: Request) -> LotteryView {
-  database.read(request, state => LotteryView { turns: error.found(state.turns) })
+  database.read(request, state => view(state))
 }
+
+pub fn view(state: State) -> LotteryView { LotteryView { turns: error.found(state.turns) } }
 
 fn draw(staff: Staff, request: Request) -> Response {
   database.write(request, staff.caller, (state, tx) => {

@@ -12,6 +12,7 @@ import ./groups
 import ./invitations
 import ./lottery
 import ./picks
+import ./privacy
 import ./scheduling
 import ./state { database }
 import ./students

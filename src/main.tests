@@ -8,21 +8,22 @@ import ./campus {
   put_suite, send_invitation, staff, with_server,
 }
 
+// A new GET also needs a case in privacy.stet.
 const routes: [(Str, List<Role>)] = [
   ("POST /students", [:staff]),
   ("GET /students", [:staff, :coordinator]),
-  ("POST /students/x/token", [:staff]),
+  ("POST /students/:id/token", [:staff]),
   ("GET /me", [:student]),
   ("GET /suites", [:student, :staff, :coordinator]),
-  ("PUT /suites/x", [:staff]),
-  ("DELETE /suites/x", [:staff]),
+  ("PUT /suites/:id", [:staff]),
+  ("DELETE /suites/:id", [:staff]),
   ("GET /schedule", [:student, :staff, :coordinator]),
   ("PUT /schedule", [:staff]),
   ("GET /lottery", [:student, :staff, :coordinator]),
   ("POST /lottery", [:staff]),
   ("GET /approvals", [:coordinator]),
-  ("PUT /approvals/x", [:coordinator]),
-  ("DELETE /approvals/x", [:coordinator]),
+  ("PUT /approvals/:student", [:coordinator]),
+  ("DELETE /approvals/:student", [:coordinator]),
   ("GET /groups", [:staff]),
   ("POST /group", [:student]),
   ("GET /group", [:student]),
@@ -30,17 +31,24 @@ const routes: [(Str, List<Role>)] = [
   ("POST /group/pick", [:student]),
   ("POST /group/invitations", [:student]),
   ("GET /group/invitations", [:student]),
-  ("DELETE /group/invitations/x", [:student]),
+  ("DELETE /group/invitations/:invitee", [:student]),
   ("GET /invitations", [:student]),
-  ("POST /invitations/x/accept", [:student]),
-  ("POST /invitations/x/decline", [:student]),
+  ("POST /invitations/:group/accept", [:student]),
+  ("POST /invitations/:group/decline", [:student]),
   ("POST /swaps", [:student]),
   ("GET /swaps", [:student]),
-  ("GET /swaps/x", [:student]),
-  ("POST /swaps/x/agree", [:student]),
-  ("POST /swaps/x/decline", [:student]),
+  ("GET /swaps/:id", [:student]),
+  ("POST /swaps/:id/agree", [:student]),
+  ("POST /swaps/:id/decline", [:student]),
   ("POST /me/token", [:student]),  // This is last, since it ends the student's token.
 ]
+
+test "every route is in the table of roles" with scenarios {
+  with_server(() => {
+    served = scenarios.served_routes().map(((method, path)) => "{method} {path}")
+    expect served.sorted() == (routes.map(((route, _)) => "{route}") + ["GET /healthz"]).sorted()
+  })
+}
 
 test "each route admits just its own roles" with scenarios {
   with_server(() => {
@@ -50,7 +58,7 @@ test "each route admits just its own roles" with scenarios {
       (Role.coordinator, coordinator()),
     ]
     for (route, roles) in routes {
-      [method, path] = route.words().list() else panic("a route has two words")
+      [method, path] = route.replace(":", "").words().list() else panic("a route has two words")
       expect anonymous().call(method, path, "").status() == 401
       for (role, client) in clients {
         expect (outcome(client.call(method, path, "")) == "403 wrong_role") == not roles.has(role)

@@ -4,7 +4,7 @@ import server/http { Request, Response, SignedIn }
 import server/verbs { Verbs }
 import ./access { Staff }
 import ./schedule { Schedule }
-import ./state { database }
+import ./state { database, State }
 
 pub fn add_routes(edit router: http.Router<Text>) {
   router.read("GET /schedule", show)
@@ -14,8 +14,10 @@ pub fn add_routes(edit router: http.Router<Text>) {
 }
 
 fn show(_: SignedIn<Text>, request: Request) -> Schedule {
-  database.read(request, state => error.found(state.schedule))
+  database.read(request, state => view(state))
 }
+
+pub fn view(state: State) -> Schedule { error.found(state.schedule) }
 
 fn set(staff: Staff, request: Request, new: Schedule) -> Response {
   database.write(request, staff.caller, (state, tx) => {

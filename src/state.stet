@@ -170,3 +170,7 @@ spec fn State.has_approved_member(self, group: Text) -> Bool {
     @memberships.row(student)?.group == group and @approvals.row(student) is not none
   }
 }
+
+pub spec fn State.differs_only_in_approvals(self, other: State) -> Bool {
+  identical(self, State { ..other, approvals: @approvals })
+}

@@ -7,7 +7,7 @@ import server/http { Created, Reply, Request, Response, SignedIn }
 import server/verbs { Verbs }
 import ./access { Official, Staff, Student }
 import ./paging { Listing, listing, Wanted }
-import ./state { database, Enrollment, Id, Name }
+import ./state { database, Enrollment, Id, Name, State }
 
 pub fn add_routes(edit router: http.Router<Text>) {
   router.write("POST /students", add)
@@ -21,7 +21,7 @@ pub fn add_routes(edit router: http.Router<Text>) {
 const max_students = 50_000
 
 data NewStudent is Json { id: Id, name: Name }
-data StudentView is Json { id: Text, name: Text }
+pub data StudentView is Json { id: Text, name: Text }
 
 fn add(staff: Staff, request: Request, new: NewStudent) -> Response {
   token = auth.new_token()
@@ -41,16 +41,19 @@ fn add(staff: Staff, request: Request, new: NewStudent) -> Response {
 }
 
 fn list(_: Official, request: Request, wanted: Wanted) -> Listing<StudentView> {
-  database.read(request, state => {
-    rows = state.students.all()
-    listing(rows.page(wanted.from, wanted.limit, (id, row) => StudentView { id, name: row.name }))
-  })
+  database.read(request, state => page(state, wanted))
+}
+
+pub fn page(state: State, wanted: Wanted) -> Listing<StudentView> {
+  rows = state.students.all()
+  listing(rows.page(wanted.from, wanted.limit, (id, row) => StudentView { id, name: row.name }))
 }
 
 fn show_me(student: Student, request: Request) -> StudentView {
-  id = copy student.caller.id
-  database.read(request, state => StudentView { id, name: state.name_of(id) })
+  database.read(request, state => view(state, student.caller.id))
 }
+
+pub fn view(state: State, id: Str) -> StudentView { StudentView { id, name: state.name_of(id) } }
 
 fn reissue_token(staff: Staff, request: Request, id: Str) -> Response {
   replace_token(staff.caller, request, id)
@@ -67,6 +70,6 @@ fn replace_token(caller: SignedIn<Text>, request: Request, id: Str) -> Response 
     tx.allow_when_full()  // A stolen token has to be stopped even then.
     is_enrolled = state.students.update(id, row => { row.token_hash = codec.hex(token.hash) })
     if not is_enrolled { fail error.not_found() }
-    http.json_of(200, StudentView { id, name: state.name_of(id) }).with_token("token", token)
+    http.json_of(200, view(state, id)).with_token("token", token)
   })
 }

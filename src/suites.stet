@@ -14,7 +14,7 @@ pub fn add_routes(edit router: http.Router<Text>) {
 }
 
 data SuiteBody is Json { name: Name, beds: Beds, accessible: Bool }
-data SuiteView is Json { id: Text, name: Text, beds: Int, accessible: Bool, vacant: Bool }
+pub data SuiteView is Json { id: Text, name: Text, beds: Int, accessible: Bool, vacant: Bool }
 
 // It doesn't say who lives there, which for an accessible suite would point to who is approved.
 fn view(state: State, id: Str, suite: Suite) -> SuiteView {
@@ -28,11 +28,11 @@ fn view(state: State, id: Str, suite: Suite) -> SuiteView {
 }
 
 fn list(_: SignedIn<Text>, request: Request, wanted: Wanted) -> Listing<SuiteView> {
-  database.read(request, state => {
-    listing(
-      state.suites.all().page(wanted.from, wanted.limit, (id, suite) => view(state, id, suite))
-    )
-  })
+  database.read(request, state => page(state, wanted))
+}
+
+pub fn page(state: State, wanted: Wanted) -> Listing<SuiteView> {
+  listing(state.suites.all().page(wanted.from, wanted.limit, (id, suite) => view(state, id, suite)))
 }
 
 fn enter(staff: Staff, request: Request, id: Id, body: SuiteBody) -> Response {

@@ -24,7 +24,7 @@ const max_open_agreements = 10
 
 data Proposal is Json { moves: Moves }
 
-data SwapView is Json {
+pub data SwapView is Json {
   id: Text,
   status: Text,
   proposed_by: Text,
@@ -47,15 +47,21 @@ fn swap_for(state: State, student: Str, id: Str) -> Swap {
 
 fn list(student: Student, request: Request, wanted: Wanted) -> Listing<SwapView> {
   now = Clock.now()
-  database.read(request, state => {
-    rows = state.swaps.all_with_key(it => it.student, student.caller.id).reversed()
-    listing(rows.page(wanted.from, wanted.limit, (id, swap) => view(state, id, swap, now)))
-  })
+  database.read(request, state => page(state, student.caller.id, wanted, now))
+}
+
+pub fn page(state: State, student: Str, wanted: Wanted, now: Moment) -> Listing<SwapView> {
+  rows = state.swaps.all_with_key(it => it.student, student).reversed()
+  listing(rows.page(wanted.from, wanted.limit, (id, swap) => view(state, id, swap, now)))
 }
 
 fn show(student: Student, request: Request, id: Str) -> SwapView {
   now = Clock.now()
-  database.read(request, state => view(state, id, swap_for(state, student.caller.id, id), now))
+  database.read(request, state => own_view(state, student.caller.id, id, now))
+}
+
+pub fn own_view(state: State, student: Str, id: Str, now: Moment) -> SwapView {
+  view(state, id, swap_for(state, student, id), now)
 }
 
 // This looks up nobody else's suite or approval, or a proposal would be a way to ask about them.
