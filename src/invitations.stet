@@ -84,6 +84,12 @@ fn list_received(student: Student, request: Request, wanted: Wanted) -> Listing<
 }
 
 pub fn received_page(state: State, student: Str, wanted: Wanted, now: Moment) -> Listing<Received> {
+  // It lists only groups that have invited the student, and that don't live anywhere yet.
+  claim every item in result.items {
+    state.invitations.row((student, item.group)) is not none
+      and state.groups.row(item.group)?.suite is none
+  }
+
   rows = state.invitations.all().under(student)
   listing(rows.page(wanted.from, wanted.limit, ((_, group), invitation) => {
     if not is_live(invitation, state.group(group), now) { return none }

@@ -1,5 +1,5 @@
-// Proves that replies don't give away who is approved. Each proof compares the replies from two
-// states that differ only in the secret. Nothing runs this code.
+// Proves that replies don't give away who is approved, or where another student lives. Each proof
+// compares the replies from two states that differ only in the secret. Nothing runs this code.
 import error
 import server/http { Response }
 import ./groups
@@ -62,4 +62,49 @@ pub fn no_read_shows_approvals(
 
   (in_a, in_b) = (outcome_of(a, caller, get, now), outcome_of(b, caller, get, now))
   proof_only(identical(in_a, in_b))
+}
+
+// Everyone else may be in any other group, or in none, and so live anywhere. GET /groups is for
+// staff, and `invitations.received_page` has a claim of its own.
+pub fn no_read_shows_homes(
+  a: State,
+  b: State,
+  student: Str,
+  get: Get,
+  now: Moment,
+) -> ProofOnly<Bool> fails nothing {
+  proved require differ_only_in_strangers(a, b, student)
+  proved require get is not :groups(_) and get is not :received_invitations(_)
+  claim result
+
+  if a.memberships.get(student) is some(own) {
+    proof same_members(a, b, own.group)
+  }
+
+  (in_a, in_b) = (outcome_of(a, student, get, now), outcome_of(b, student, get, now))
+  proof_only(identical(in_a, in_b))
+}
+
+// Whether the states differ only in which groups the students outside this one's own are in.
+spec fn differ_only_in_strangers(a: State, b: State, student: Text) -> Bool {
+  a.differs_only_in_memberships(b)
+    and a.memberships.row(student) == b.memberships.row(student)
+    and if a.memberships.row(student) is some(own) {
+      have_same_members(a, b, own.group)
+    } else {
+      true
+    }
+}
+
+spec fn have_same_members(a: State, b: State, group: Text) -> Bool {
+  every student: Text {
+    (a.memberships.row(student)?.group == group) == (b.memberships.row(student)?.group == group)
+  }
+}
+
+proof fn same_members(a: State, b: State, group: Text) {
+  require have_same_members(a, b, group)
+  claim a.members_of(group) == b.members_of(group)
+
+  same_members_sorted(a.members_of(group), b.members_of(group), (x, y) => x < y)
 }

@@ -174,3 +174,7 @@ spec fn State.has_approved_member(self, group: Text) -> Bool {
 pub spec fn State.differs_only_in_approvals(self, other: State) -> Bool {
   identical(self, State { ..other, approvals: @approvals })
 }
+
+pub spec fn State.differs_only_in_memberships(self, other: State) -> Bool {
+  identical(self, State { ..other, memberships: @memberships })
+}

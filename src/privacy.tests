@@ -1,0 +1,65 @@
+// Each scene runs in two worlds that differ only in a secret. The outsiders then try every route,
+// and have to get the same bytes in both. So these cover the handlers and the writes too.
+import server/scenarios { TestClient, anonymous }
+import server/two_worlds
+import ./campus {
+  choose, consent, coordinator, enroll, form_group, move_in, offer, outcome, put_suite,
+  send_invitation, staff, with_server,
+}
+
+with scenarios
+
+// Ann lives in yew. Di has no suite, and knows the ids of Bo's and Cy's groups from their
+// invitations.
+fn before_two_picks() -> (TestClient, TestClient, TestClient, TestClient) {
+  (ann, bo, cy, di) = (enroll("ann"), enroll("bo"), enroll("cy"), enroll("di"))
+  move_in([("yew", [ann])])
+  for id in ["ash", "elm", "oak"] { expect put_suite(id, 1).status() == 201 }
+  for student in [bo, cy, di] { _ = form_group([student]) }
+  for student in [bo, cy] { expect send_invitation(student, "di").status() == 201 }
+  expect di.get("/invitations").int_at("items.size") == 2
+  (ann, bo, cy, di)
+}
+
+// The outsiders try what might tell them whether Bo lives in elm.
+fn probe_for_bo(ann: TestClient, di: TestClient) {
+  for guess in ["elm", "oak"] {
+    swap = offer(ann, "ann yew {guess}, bo {guess} yew").text_at("id")
+    expect consent(ann, swap).text_at("status") == "open"
+    expect outcome(choose(di, guess)) == "409 suite_taken"
+  }
+
+  expect send_invitation(di, "bo").status() == 201
+}
+
+test "a student can't tell which suite another has picked" {
+  set_time_limit(5m)
+  two_worlds.run(with_server, worlds => {
+    (ann, bo, cy, di) = before_two_picks()
+    _ = worlds.secretly_either(
+      owner: staff(),
+      outsiders: [ann, di, coordinator(), anonymous()],
+      () => (choose(bo, "elm"), choose(cy, "oak")).1,
+      () => (choose(bo, "oak"), choose(cy, "elm")).1,
+    )
+
+    probe_for_bo(ann, di)
+  })
+}
+
+test "a student can't tell that two others have swapped" {
+  set_time_limit(5m)
+  two_worlds.run(with_server, worlds => {
+    (ann, bo, cy, di) = before_two_picks()
+    expect choose(bo, "elm").status() == 200 and choose(cy, "oak").status() == 200
+    expect offer(ann, "ann yew elm, bo elm yew").status() == 201
+    swap = offer(bo, "bo elm oak, cy oak elm").text_at("id")
+    _ = worlds.secretly(
+      owner: staff(),
+      outsiders: [ann, di, coordinator(), anonymous()],
+      () => consent(cy, swap),
+    )
+
+    probe_for_bo(ann, di)
+  })
+}
