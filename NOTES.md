@@ -2,7 +2,7 @@
 
 ## Open questions about the spec
 - **Whose consent does a swap need?** "Everyone's" is taken to mean everyone who moves. Suitemates who stay aren't asked.
-- **How private can an approval be?** Only the coordinator can read one. Even its student can't, since staff hand out students' tokens and could use one to look. But the rule itself tells something: whoever knows who took an accessible suite before the cutoff knows that one of them is approved, and a pick or a swap that's refused for this reason shows that none of them is.
+- **How private can an approval be?** Only the coordinator can read one. Even its student can't, since staff hand out students' tokens and could use one to look. But the rule itself tells something: whoever knows who took an accessible suite before the cutoff knows that one of them is approved, and a pick or a swap that's refused for this reason shows that none of them is. So if an accessible suite's only approved resident tries to swap out, the refusal points to them, and the others in that swap can work that out.
 - **Where do students' tokens come from?** Staff issue them, so staff are trusted not to act as a student. A student can replace theirs with one that staff haven't seen.
 - **Who sleeps in which bed?** The service gives each student a place in a suite, and its residents share out the rooms. Giving out the accessible room by name would show who is approved.
 - **What happens the next spring?** One data folder holds one draw. The next draw starts with a new folder.

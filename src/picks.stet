@@ -14,37 +14,38 @@ data Choice is Json { suite: Id }
 
 fn pick(student: Student, request: Request, choice: Choice) -> Response {
   database.write(request, student.caller, (state, tx) => {
-    (id, group) = groups.group_of(state, tx.user_id)
-    if group.suite is not none {
-      fail error.conflict("your group has a suite", code: "already_housed")
-    }
-
-    check_turn(state, group, tx.now)
-
-    suite = state.suites.get(choice.suite)
-      else fail error.new(404, "no suite has that id", code: "no_suite")
-    if not state.is_vacant(choice.suite) {
-      fail error.conflict("that suite is taken", code: "suite_taken")
-    }
-
-    if state.size_of(id) != suite.beds {
-      fail error.conflict(
-        "your group has to fill its {suite.beds} beds exactly",
-        code: "wrong_size",
-      )
-    }
-
-    // This comes last, so that it can't be used to ask who is approved without picking.
-    if not state.may_live_in(id, suite, tx.now) {
-      fail error.conflict(
-        "until the cutoff, that suite is for a group with an approved member",
-        code: "suite_reserved",
-      )
-    }
-
-    state.groups.put(id, Group { ..group, suite: choice.suite })
-    http.json_of(200, groups.view(state, id))
+    http.json_of(200, take_suite(edit state, tx.user_id, choice.suite, tx.now))
   })
+}
+
+pub fn take_suite(edit state: State, student: Str, suite_id: Str, now: Moment) -> groups.GroupView {
+  (id, group) = groups.group_of(state, student)
+  if group.suite is not none {
+    fail error.conflict("your group has a suite", code: "already_housed")
+  }
+
+  check_turn(state, group, now)
+
+  suite =
+    state.suites.get(suite_id) else fail error.new(404, "no suite has that id", code: "no_suite")
+  if not state.is_vacant(suite_id) {
+    fail error.conflict("that suite is taken", code: "suite_taken")
+  }
+
+  if state.size_of(id) != suite.beds {
+    fail error.conflict("your group has to fill its {suite.beds} beds exactly", code: "wrong_size")
+  }
+
+  // This comes last, so that it can't be used to ask who is approved without picking.
+  if not state.may_live_in(id, suite, now) {
+    fail error.conflict(
+      "until the cutoff, that suite is for a group with an approved member",
+      code: "suite_reserved",
+    )
+  }
+
+  state.groups.put(id, Group { ..group, suite: suite_id })
+  groups.view(state, id)
 }
 
 fn check_turn(state: State, group: Group, now: Moment) {

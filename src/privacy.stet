@@ -6,6 +6,7 @@ import ./groups
 import ./invitations
 import ./lottery
 import ./paging { Wanted }
+import ./picks
 import ./scheduling
 import ./state { State }
 import ./students
@@ -107,4 +108,57 @@ proof fn same_members(a: State, b: State, group: Text) {
   claim a.members_of(group) == b.members_of(group)
 
   same_members_sorted(a.members_of(group), b.members_of(group), (x, y) => x < y)
+}
+
+fn try_pick(edit state: State, student: Str, suite: Str, now: Moment) -> Outcome {
+  group = picks.take_suite(edit state, student, suite, now) catch refusal {
+    return :refused(refusal)
+  }
+
+  :replied(http.json_of(200, group))
+}
+
+// A pick tells its group whether the suite is open to them, and no more, such as which of them is
+// approved. Nor does it leave a trace in any other table.
+pub fn a_pick_shows_only_eligibility(
+  edit a: State,
+  edit b: State,
+  student: Str,
+  suite: Str,
+  now: Moment,
+) -> ProofOnly<Bool> fails nothing {
+  proved require a.differs_only_in_approvals(b)
+  proved require if a.memberships.row(student) is some(own)
+      and a.suites.row(suite) is some(wanted) {
+    a.is_eligible(own.group, wanted, now) == b.is_eligible(own.group, wanted, now)
+  }
+
+  claim result
+
+  in_a = try_pick(edit a, student, suite, now)
+  in_b = try_pick(edit b, student, suite, now)
+  proof_only(identical(in_a, in_b) and a.differs_only_in_approvals(b))
+}
+
+fn try_consent(edit state: State, student: Str, id: Str, now: Moment) -> Outcome {
+  swap = swaps.give_consent(edit state, student, id, now) catch refusal { return :refused(refusal) }
+  :replied(http.json_of(200, swap))
+}
+
+// Approvals decide only whether a consent is refused with `suite_reserved`, and don't affect the
+// wording of that refusal or of any other reply.
+pub fn a_consent_shows_only_eligibility(
+  edit a: State,
+  edit b: State,
+  student: Str,
+  swap: Str,
+  now: Moment,
+) -> ProofOnly<Bool> fails nothing {
+  proved require a.differs_only_in_approvals(b)
+  claim result
+
+  in_a = try_consent(edit a, student, swap, now)
+  in_b = try_consent(edit b, student, swap, now)
+  reserved = Outcome.refused(swaps.suite_reserved())
+  proof_only(identical(in_a, in_b) or identical(in_a, reserved) or identical(in_b, reserved))
 }

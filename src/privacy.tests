@@ -3,8 +3,8 @@
 import server/scenarios { TestClient, anonymous }
 import server/two_worlds
 import ./campus {
-  choose, consent, coordinator, enroll, form_group, move_in, offer, outcome, put_suite,
-  send_invitation, staff, with_server,
+  choose, consent, coordinator, enroll, form_group, go_to, march, move_in, offer, outcome,
+  put_suite, send_invitation, staff, suites_of, with_server,
 }
 
 with scenarios
@@ -61,5 +61,56 @@ test "a student can't tell that two others have swapped" {
     )
 
     probe_for_bo(ann, di)
+  })
+}
+
+// Ann's approval is never needed, since Cy has one too, or the cutoff has passed.
+test "a whole draw, with picks and swaps that succeed, doesn't show who is approved" {
+  set_time_limit(5m)
+  two_worlds.run(with_server, worlds => {
+    (ann, bo, cy, di) = (enroll("ann"), enroll("bo"), enroll("cy"), enroll("di"))
+    ed = enroll("ed")
+    _ = worlds.secretly(
+      owner: coordinator(),
+      outsiders: [staff(), ann, bo, di, ed, anonymous()],
+      () => coordinator().put("/approvals/ann", ""),
+    )
+
+    move_in([("elm", [ann]), ("oak", [bo]), ("ramp", [cy, di])])
+    expect put_suite("ash", 1).status() == 201
+    expect consent(bo, offer(ann, "ann elm oak, bo oak elm").text_at("id")).status() == 200
+    expect consent(ann, offer(di, "di ramp oak, ann oak ramp").text_at("id")).status() == 200
+
+    go_to(march(6))
+    expect consent(bo, offer(cy, "cy ramp elm, bo elm ramp").text_at("id")).status() == 200
+    expect suites_of([ann, bo, cy, di]) == "ramp ramp elm oak"
+
+    // These leave a swap to decline, and a group to leave.
+    expect offer(ann, "ann ramp oak, di oak ramp").status() == 201
+    _ = form_group([ed])
+  })
+}
+
+test "a group that takes an accessible suite, and swaps, can't tell which of them is approved" {
+  set_time_limit(5m)
+  two_worlds.run(with_server, worlds => {
+    (ann, bo, cy, di) = (enroll("ann"), enroll("bo"), enroll("cy"), enroll("di"))
+    move_in([("oak", [di]), ("yew", [enroll("ed")])])
+    _ = form_group([ann, bo, cy])
+    for id in ["ash", "elm"] { expect put_suite(id, 3, accessible: true).status() == 201 }
+    _ = worlds.secretly_either(
+      owner: coordinator(),
+      outsiders: [staff(), ann, cy, di, anonymous()],
+      () => coordinator().put("/approvals/ann", ""),
+      () => coordinator().put("/approvals/bo", ""),
+    )
+
+    expect choose(ann, "elm").status() == 200
+    expect consent(di, offer(cy, "cy elm oak, di oak elm").text_at("id")).status() == 200
+
+    // This would move Ann out. Only its last consent may tell, and Ed doesn't give that.
+    swap = offer(ann, "ann elm oak, cy oak yew, ed yew elm").text_at("id")
+    expect consent(cy, swap).text_at("status") == "open"
+    expect suites_of([ann, bo, cy, di]) == "elm elm oak elm"
   })
 }

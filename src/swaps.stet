@@ -100,24 +100,34 @@ fn propose(student: Student, request: Request, proposal: Proposal) -> Response {
 // consent isn't saved either, and can be given again later.
 fn agree(student: Student, request: Request, id: Str) -> Response {
   database.write(request, student.caller, (state, tx) => {
-    var swap = swap_for(state, tx.user_id, id)
-    check_is_open(swap)
-    check_swaps_are_open(state, tx.now)
-    if not swap.agreed.has(tx.user_id) {
-      check_may_agree(state, tx.user_id, swap.moves)
-      swap.agreed.push(tx.user_id)
-    }
-
-    if swap.moves.all(move => swap.agreed.has(move.student)) { swap.status = :done }
-    state.swaps.put(id, swap)
-    if swap.status is :done {
-      move_everyone(edit state, id, swap.moves)
-      check_accessible_suites(state, swap.moves, tx.now)
-      supersede_agreements(edit state, swap.moves)
-    }
-
-    http.json_of(200, view(state, id, swap, tx.now))
+    http.json_of(200, give_consent(edit state, tx.user_id, id, tx.now))
   })
+}
+
+pub fn give_consent(edit state: State, student: Str, id: Str, now: Moment) -> SwapView {
+  // Only the last consent can be refused for this, so nobody can ask about approvals alone.
+  claim if fails error.Error { code: "suite_reserved", .. } {
+    (old state).swaps.row(id) is some(it)
+      and it.moves.all(move => move.student == student or it.agreed.has(move.student))
+  }
+
+  var swap = swap_for(state, student, id)
+  check_is_open(swap)
+  check_swaps_are_open(state, now)
+  if not swap.agreed.has(student) {
+    check_may_agree(state, student, swap.moves)
+    swap.agreed.push(student)
+  }
+
+  if swap.moves.all(move => swap.agreed.has(move.student)) { swap.status = :done }
+  state.swaps.put(id, swap)
+  if swap.status is :done {
+    move_everyone(edit state, id, swap.moves)
+    check_accessible_suites(state, swap.moves, now)
+    supersede_agreements(edit state, swap.moves)
+  }
+
+  view(state, id, swap, now)
 }
 
 // Each student joins the group that has the suite that they're moving to.
@@ -171,6 +181,11 @@ fn holder_of(state: State, suite: Str) -> Text {
 
 // Someone enters each suite that someone leaves, so this covers those too.
 fn check_accessible_suites(state: State, moves: Moves, now: Moment) {
+  claim if fails refusal { identical(refusal, suite_reserved()) }
+  claim if fails {
+    any move in moves { not is_fairly_held(state, move.to, now) }
+  }
+
   claim if succeeds {
     every move in moves { is_fairly_held(state, move.to, now) }
   }
@@ -183,13 +198,16 @@ fn check_accessible_suites(state: State, moves: Moves, now: Moment) {
 
   for move in moves {
     suite = state.suites.get(move.to) else panic("a suite that's taken isn't removed")
-    if not state.may_live_in(holder_of(state, move.to), suite, now) {
-      fail error.conflict(
-        "until the cutoff, an accessible suite has to keep an approved member",
-        code: "suite_reserved",
-      )
-    }
+    if not state.may_live_in(holder_of(state, move.to), suite, now) { fail suite_reserved() }
   }
+}
+
+// It doesn't say which suite.
+pub fn suite_reserved() -> error.Error {
+  error.conflict(
+    "until the cutoff, an accessible suite has to keep an approved member",
+    code: "suite_reserved",
+  )
 }
 
 spec fn is_fairly_held(state: State, suite: Text, now: Moment) -> Bool {
