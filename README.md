@@ -61,6 +61,8 @@ These are proved of every change that any route saves (src/rules.stet), taking t
 
 **The lottery is even** (src/lottery.stet), if the system's random numbers are. The numbers that `number_groups` saves depend only on how many groups there are and on one set of rolls, and no two sets of rolls give the same order. That there are as many sets as orders is left to arithmetic. That the route saves those numbers untouched is only tested, over 120 draws.
 
+**Fair requests go through** (src/picks.stet, src/swaps.stet). A pick is accepted exactly when it meets the rules above, and gets the suite that it asked for. A consent that's accepted is saved, and carries out the swap exactly when it's the last.
+
 **Privacy** (src/privacy.stet):
 - No GET's reply or refusal depends on who is approved, but for the coordinator's `GET /approvals`.
 - A pick's reply, and what it saves, depend on approvals only through whether that suite is open to that group.

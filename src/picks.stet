@@ -19,6 +19,12 @@ fn pick(student: Student, request: Request, choice: Choice) -> Response {
 }
 
 pub fn take_suite(edit state: State, student: Str, suite_id: Str, now: Moment) -> groups.GroupView {
+  // The rules would let it refuse every pick, or give a different suite.
+  claim succeeds == is_fair_pick(old state, student, suite_id, now)
+  claim if succeeds {
+    state.memberships.row(student) is some(own) and state.groups.row(own.group)?.suite == suite_id
+  }
+
   (id, group) = groups.group_of(state, student)
   if group.suite is not none {
     fail error.conflict("your group has a suite", code: "already_housed")
@@ -46,6 +52,22 @@ pub fn take_suite(edit state: State, student: Str, suite_id: Str, now: Moment) -
 
   state.groups.put(id, Group { ..group, suite: suite_id })
   groups.view(state, id)
+}
+
+spec fn is_fair_pick(state: State, student: Text, suite_id: Text, now: Moment) -> Bool {
+  id = state.memberships.row(student)?.group else return false
+  group = state.groups.row(id) else return false
+  suite = state.suites.row(suite_id) else return false
+  schedule = state.schedule else return false
+  turns = state.turns else return false
+  turns_ahead = (group.number else turns + 1) - 1
+  group.suite is none
+    and schedule.picking_opens + Duration.from_seconds(schedule.turn_seconds) * turns_ahead
+      <= now
+      < schedule.closes
+    and state.groups.rows_with(it => it.suite, suite_id).is_empty()
+    and state.memberships.rows_with(it => it.group, id).size() == suite.beds
+    and state.is_eligible(id, suite, now)
 }
 
 fn check_turn(state: State, group: Group, now: Moment) {

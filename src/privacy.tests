@@ -85,8 +85,8 @@ test "a whole draw, with picks and swaps that succeed, doesn't show who is appro
     expect consent(bo, offer(cy, "cy ramp elm, bo elm ramp").text_at("id")).status() == 200
     expect suites_of([ann, bo, cy, di]) == "ramp ramp elm oak"
 
-    // These leave a swap to decline, and a group to leave.
-    expect offer(ann, "ann ramp oak, di oak ramp").status() == 201
+    open = offer(ann, "ann ramp oak, di oak ramp").text_at("id")
+    expect di.post("/swaps/{open}/decline", "").status() == 200
     _ = form_group([ed])
   })
 }
@@ -96,11 +96,12 @@ test "a group that takes an accessible suite, and swaps, can't tell which of the
   two_worlds.run(with_server, worlds => {
     (ann, bo, cy, di) = (enroll("ann"), enroll("bo"), enroll("cy"), enroll("di"))
     move_in([("oak", [di]), ("yew", [enroll("ed")])])
-    _ = form_group([ann, bo, cy])
+    flo = enroll("flo")
+    _ = (form_group([ann, bo, cy]), form_group([flo]))
     for id in ["ash", "elm"] { expect put_suite(id, 3, accessible: true).status() == 201 }
     _ = worlds.secretly_either(
       owner: coordinator(),
-      outsiders: [staff(), ann, cy, di, anonymous()],
+      outsiders: [staff(), ann, cy, di, flo, anonymous()],
       () => coordinator().put("/approvals/ann", ""),
       () => coordinator().put("/approvals/bo", ""),
     )

@@ -107,8 +107,14 @@ fn agree(student: Student, request: Request, id: Str) -> Response {
 pub fn give_consent(edit state: State, student: Str, id: Str, now: Moment) -> SwapView {
   // Only the last consent can be refused for this, so nobody can ask about approvals alone.
   claim if fails error.Error { code: "suite_reserved", .. } {
-    (old state).swaps.row(id) is some(it)
-      and it.moves.all(move => move.student == student or it.agreed.has(move.student))
+    is_last_to_agree(old state, student, id)
+  }
+
+  // A consent that's taken is saved, and the last one carries out the swap.
+  claim if succeeds {
+    state.swaps.row(id) is some(saved)
+      and saved.agreed.has(student)
+      and (saved.status is :done) == is_last_to_agree(old state, student, id)
   }
 
   var swap = swap_for(state, student, id)
@@ -128,6 +134,11 @@ pub fn give_consent(edit state: State, student: Str, id: Str, now: Moment) -> Sw
   }
 
   view(state, id, swap, now)
+}
+
+spec fn is_last_to_agree(state: State, student: Text, id: Text) -> Bool {
+  state.swaps.row(id) is some(swap)
+    and swap.moves.all(move => move.student == student or swap.agreed.has(move.student))
 }
 
 // Each student joins the group that has the suite that they're moving to.
@@ -220,6 +231,12 @@ spec fn is_fairly_held(state: State, suite: Text, now: Moment) -> Bool {
 
 // What a student agreed to from their old suite mustn't go ahead, even if they later move back.
 fn supersede_agreements(edit state: State, moves: [Move]) {
+  claim every id: Text {
+    if (old state).swaps.row(id)?.status != :open {
+      state.swaps.row(id) == (old state).swaps.row(id)
+    }
+  }
+
   for move in moves {
     for id in state.swaps.all_with_key(it => it.open_agreement, move.student).keys() {
       _ = state.swaps.update(id, swap => if swap.status is :open { swap.status = :superseded })
