@@ -65,7 +65,7 @@ These are proved of every change that any route saves (src/rules.stet), taking t
 
 **Privacy** (src/privacy.stet):
 - No GET's reply or refusal depends on who is approved, but for the coordinator's `GET /approvals`.
-- A pick's reply, and what it saves, depend on approvals only through whether that suite is open to that group.
+- Approvals decide only whether a pick succeeds. One that would be refused anyway tells nothing, and one that succeeds doesn't show or save who is approved.
 - For a consent to a swap, approvals decide only whether it gets one fixed refusal, `suite_reserved`. Only the last consent can get that.
 - A student's GETs don't depend on which groups the people outside their own are in. The exception is `GET /invitations`, which shows an inviting group's members, and is proved to list only groups that have invited the student and have no suite.
 

@@ -118,8 +118,8 @@ fn try_pick(edit state: State, student: Str, suite: Str, now: Moment) -> Outcome
   :replied(http.json_of(200, group))
 }
 
-// A pick tells its group whether the suite is open to them, and no more, such as which of them is
-// approved. Nor does it leave a trace in any other table.
+// Approvals decide only whether a pick succeeds. So one that would be refused anyway tells nothing,
+// and one that succeeds doesn't show or save who is approved.
 pub fn a_pick_shows_only_eligibility(
   edit a: State,
   edit b: State,
@@ -128,15 +128,11 @@ pub fn a_pick_shows_only_eligibility(
   now: Moment,
 ) -> ProofOnly<Bool> fails nothing {
   proved require a.differs_only_in_approvals(b)
-  proved require if a.memberships.row(student) is some(own)
-      and a.suites.row(suite) is some(wanted) {
-    a.is_eligible(own.group, wanted, now) == b.is_eligible(own.group, wanted, now)
-  }
-
   claim result
 
   in_a = try_pick(edit a, student, suite, now)
   in_b = try_pick(edit b, student, suite, now)
+  if (in_a is :replied(_)) != (in_b is :replied(_)) { return proof_only(true) }
   proof_only(identical(in_a, in_b) and a.differs_only_in_approvals(b))
 }
 

@@ -78,7 +78,7 @@ test "a whole draw, with picks and swaps that succeed, doesn't show who is appro
 
     move_in([("elm", [ann]), ("oak", [bo]), ("ramp", [cy, di])])
     expect put_suite("ash", 1).status() == 201
-    expect consent(bo, offer(ann, "ann elm oak, bo oak elm").text_at("id")).status() == 200
+    expect consent(ann, offer(bo, "ann elm oak, bo oak elm").text_at("id")).status() == 200
     expect consent(ann, offer(di, "di ramp oak, ann oak ramp").text_at("id")).status() == 200
 
     go_to(march(6))
