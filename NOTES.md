@@ -23,10 +23,11 @@
 - Moving the cutoff, or withdrawing an approval, takes nobody's suite away.
 - A student has to leave one group before accepting an invitation to another. Nobody can remove a member, and a group with a suite can be left only by a swap.
 - A group that everyone leaves is gone, and its turn passes unused.
-- Inviting someone again renews their invitation.
+- Inviting someone again renews their invitation. One that has ended doesn't count toward the group's limit.
 - Students aren't told who lives in other suites. So a proposal isn't checked against where the others live: each one's `from` is checked when they agree.
 - In a swap, everyone changes suite, and as many enter each suite as leave it. Nobody can swap into a vacant suite.
 - When a student moves, each other open swap that they had agreed to is `superseded`. A swap that's still open at `closes` shows as `expired`, and is open again if staff extend `closes`.
+- A student's swaps are listed newest first.
 - If the last consent is refused because of an accessible suite, it isn't saved. The swap stays open, and that student can agree again later.
 - Ids have 1 to 64 lower-case letters, digits, hyphens or underscores, and names up to 200 bytes. A turn lasts from a second to a week.
 - A draw has up to 50,000 students. A suite or a group holds up to 50, and a group has up to 100 invitations out. A swap moves up to 100. A student proposes up to 100 swaps in all, and can have agreed to 10 open ones at a time.

@@ -47,6 +47,26 @@ test "an invitation can end before it's accepted" {
   })
 }
 
+test "a group sees only its own invitations, and a member who leaves ends only theirs" {
+  with_server(() => {
+    (ann, bo, cy, di, ed) = (enroll("ann"), enroll("bo"), enroll("cy"), enroll("di"), enroll("ed"))
+    _ = (form_group([ann, bo]), form_group([cy]))
+    for (member, invitee) in [(ann, di), (bo, ed), (cy, di)] {
+      expect send_invitation(member, invitee.name).status() == 201
+    }
+
+    expect [ann, cy].map(it => it.get("/group/invitations").int_at("items.size")) == [2, 1]
+    expect outcome(cy.delete("/group/invitations/ed")) == "404 no_invitation"
+
+    expect ann.delete("/group").status() == 204
+    for (invitee, inviter) in [(di, "cy"), (ed, "bo")] {
+      received = invitee.get("/invitations")
+      expect received.int_at("items.size") == 1
+        and received.text_at("items.0.invited_by") == inviter
+    }
+  })
+}
+
 test "inviting someone again gives them another 72 hours" {
   with_server(() => {
     (ann, bo) = (enroll("ann"), enroll("bo"))

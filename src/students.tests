@@ -1,3 +1,4 @@
+import json
 import tasks
 import server/scenarios { count_writes_containing, set_disk_fault, wait }
 import ./campus {
@@ -21,6 +22,34 @@ test "an id belongs to one student, and can't be an official's" {
     for id in ["Ann", "staff:sam", ""] {
       expect staff().post("/students", `{"name":"Ann","id":"` + id + `"}`).status() == 400
     }
+  })
+}
+
+test "an id has up to 64 bytes, and a name up to 200 that aren't all blank" {
+  with_server(() => {
+    for (id, name, status) in [
+      ("a".repeat(65), "n".repeat(200), 400),
+      ("a".repeat(64), "n".repeat(201), 400),
+      ("a".repeat(64), " ".repeat(200), 400),
+      ("a".repeat(64), "n".repeat(200), 201),
+    ] {
+      body = json.object().put("id", id).put("name", name).finish()
+      expect staff().post("/students", body).status() == status
+    }
+  })
+}
+
+test "a new token that a full disk can't save is refused, and the old one still works" {
+  with_server(() => {
+    ann = enroll("ann")
+    set_disk_fault(:full)
+    expect staff().post("/students/ann/token", "").status() == 507
+    expect ann.get("/me").status() == 200
+
+    set_disk_fault(:ok)
+    wait(1m)
+    expect staff().post("/students/ann/token", "").status() == 200
+    expect ann.get("/me").status() == 401
   })
 }
 

@@ -1,9 +1,10 @@
 import tasks
-import server/scenarios { TestClient }
+import server/scenarios { TestClient, set_disk_fault }
 import ./campus {
-  consent, coordinator, enroll, go_to, march, members, move_in, offer, outcome, suites_of,
-  with_server,
+  consent, coordinator, enroll, go_to, march, members, move_in, offer, outcome, put_schedule,
+  suites_of, usual_schedule, with_server,
 }
+import ./schedule { Schedule }
 
 with scenarios
 
@@ -83,6 +84,45 @@ test "a student agrees to 10 open swaps at most, and proposes 100 in all" {
   })
 }
 
+test "the limit of 10 counts other people's swaps too, once they're agreed to" {
+  with_server(() => {
+    (ann, bo, cy) = three_singles()
+    from_bo = offer(bo, all_three).text_at("id")
+    own = List.filled_by(10, _ => offer(ann, ann_and_bo).text_at("id"))
+    expect outcome(consent(ann, from_bo)) == "409 too_many"
+
+    expect ann.post("/swaps/{own[0]}/decline", "").status() == 200
+    expect consent(ann, from_bo).text_at("status") == "open"
+    expect outcome(offer(ann, ann_and_bo)) == "409 too_many"
+    expect consent(cy, from_bo).text_at("status") == "done"
+  })
+}
+
+test "a swap that has expired is open again if staff extend closes" {
+  with_server(() => {
+    (ann, bo, _) = three_singles()
+    id = offer(ann, ann_and_bo).text_at("id")
+    go_to(march(10))
+    expect put_schedule(Schedule { ..usual_schedule(), closes: march(11) }).status() == 200
+    expect ann.get("/swaps/{id}").text_at("status") == "open"
+    expect consent(bo, id).text_at("status") == "done"
+  })
+}
+
+test "a change of mind that a full disk can't save is refused, and can be sent again" {
+  with_server(() => {
+    (ann, _, _) = three_singles()
+    id = offer(ann, ann_and_bo).text_at("id")
+    set_disk_fault(:full)
+    expect ann.post("/swaps/{id}/decline", "").status() == 507
+    expect ann.get("/swaps/{id}").text_at("status") == "open"
+
+    set_disk_fault(:ok)
+    scenarios.wait(1m)
+    expect ann.post("/swaps/{id}/decline", "").text_at("status") == "declined"
+  })
+}
+
 const all_three = "ann elm oak, bo oak yew, cy yew elm"
 
 test "nobody moves until the last student agrees" {
@@ -115,6 +155,19 @@ test "an old agreement doesn't come back when its student does" {
 
     expect outcome(consent(bo, stale)) == "409 swap_ended"
     expect bo.get("/swaps/{stale}").text_at("status") == "superseded"
+  })
+}
+
+test "moving doesn't end a swap that the student hadn't agreed to, and the newest is listed first" {
+  with_server(() => {
+    (ann, bo, cy) = three_singles()
+    later = offer(bo, "bo oak yew, ann yew oak").text_at("id")
+    expect consent(cy, offer(ann, "ann elm yew, cy yew elm").text_at("id")).status() == 200
+    listed = ann.get("/swaps")
+    expect [0, 1].map(i => listed.text_at("items.{i}.status")) == ["done", "open"]
+
+    expect consent(ann, later).status() == 200
+    expect suites_of([ann, bo, cy]) == "oak yew elm"
   })
 }
 
