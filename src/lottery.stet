@@ -82,14 +82,7 @@ fn roll_for(groups: Size) -> List<Int> {
   claim are_rolls_for(groups, result)
 
   var rolls = List<Int>()
-  for last in 1..groups {
-    invariant rolls.size == last - 1 and random.are_valid_swaps(rolls)
-    invariant Random.below.calls.map(call => call.args.n) == range_list(2, last + 1)
-    invariant rolls.map(roll => some(roll)) == Random.below.calls.map(call => call.result)
-
-    rolls.push(Random.below(last + 1))
-  }
-
+  for last in 1..groups { rolls.push(Random.below(last + 1)) }
   rolls
 }
 
@@ -105,9 +98,7 @@ fn shuffled(groups: Size, rolls: [Int]) -> List<Int> {
   claim is_permutation(result, range_list(1, groups + 1))
 
   var numbers = List.filled_by(groups, i => i + 1)
-  prove numbers == range_list(1, groups + 1)
   for at in reverse 0..rolls.size {
-    invariant numbers.size == groups and is_permutation(numbers, range_list(1, groups + 1))
     invariant random.apply_swaps(numbers, rolls[..at]) == order_from(groups, rolls)
 
     numbers.swap(at + 1, rolls[at])

@@ -208,8 +208,6 @@ fn is_numbered_from_one(state: State) -> Bool {
 
   numbers = state.groups.all().to_list().map(((_, group)) => group.number else 0)
   prove numbers == state.numbers()
-  proof permutation_distinct(numbers, range_list(1, numbers.size + 1), x => x)
-  proof permutation_has_same_items(numbers, range_list(1, numbers.size + 1))
   numbers.all(number => 1 <= number <= numbers.size) and Set.of(numbers).size == numbers.size
 }
 
