@@ -48,7 +48,7 @@ Until `accessible_cutoff`, a pick or a swap is refused if it would give an acces
 A list is `{"items", "next"}`, and `?from=NEXT` gets its next page. A refusal is `{"error", "message"}`. To retry a write safely, send it with an `Idempotency-Key` header. `GET /healthz` needs no token.
 
 ## What's proved
-These are proved of every change that any route saves (src/rules.stet), taking the store library's word for how its tables work:
+These are proved of every change that any route saves (src/rules.stet), taking the store library's word for how its tables work. Each is also checked before a change is saved.
 - A student joins or leaves a group only by their own request, or by a swap that they agreed to. Joining an existing group any other way takes an invitation that hasn't expired, which only a member can send, and which is for 72 hours.
 - The lottery is drawn between `groups_due` and `picking_opens`, and numbers all of the groups from 1, with no gaps or ties.
 - A group's number doesn't change after the draw, and there's no second draw. A group lasts until it's empty, and one with a number gains members only by a swap.
@@ -59,16 +59,27 @@ These are proved of every change that any route saves (src/rules.stet), taking t
 - A swap is marked done only in the swap period, with every mover's consent, and with each of them moved as it says. Nothing else moves anyone into or out of a suite that's taken.
 - Only the coordinator changes approvals. Only staff change the suites and the schedule, draw the lottery, enroll a student, or replace someone else's token.
 
-**The lottery is even** (src/lottery.stet), if the system's random numbers are. The numbers that `number_groups` saves depend only on how many groups there are and on one set of rolls, and no two sets of rolls give the same order. That there are as many sets as orders is left to arithmetic. That the route saves those numbers untouched is only tested, over 120 draws.
+Nobody can have two beds, because the data holds one group for each student, and one suite for each group.
 
-**Fair requests go through** (src/picks.stet, src/swaps.stet). A pick is accepted exactly when it meets the rules above, and gets the suite that it asked for. A consent that's accepted is saved, and carries out the swap exactly when it's the last.
+The proofs below are about the functions that the handlers call, and about calls that don't panic. That each handler passes the real caller, and sends and saves the result untouched, is only tested.
 
-**Privacy** (src/privacy.stet):
+**The lottery is even** (src/lottery.stet), if the system's random numbers are. The groups' numbers depend only on how many groups there are and on one set of rolls, and no two sets of rolls give the same order. That there are as many sets as orders is left to arithmetic.
+
+**Picks and consents take effect** (src/picks.stet, src/swaps.stet). A pick is accepted exactly when it meets the rules above, and gets the suite that it asked for. A consent that's accepted is saved, and carries out the swap exactly when it's the last.
+
+**Privacy** (src/privacy.stet), leaving aside how long a reply takes:
 - No GET's reply or refusal depends on who is approved, but for the coordinator's `GET /approvals`.
 - Approvals decide only whether a pick succeeds. One that would be refused anyway tells nothing, and one that succeeds doesn't show or save who is approved.
 - For a consent to a swap, approvals decide only whether it gets one fixed refusal, `suite_reserved`. Only the last consent can get that.
 - A student's GETs don't depend on which groups the people outside their own are in. The exception is `GET /invitations`, which shows an inviting group's members, and is proved to list only groups that have invited the student and have no suite.
 
-Nobody can have two beds, because the data holds one group for each student, and one suite for each group.
+## What's only tested
+- Sign-in, which gives each caller their id and role, and which roles may read what.
+- That the lottery's route gives out the shuffled numbers. Over 120 draws, each order of three groups comes about as often.
+- That fair requests other than picks succeed, against a plain model.
+- The rest of privacy: that no other write shows an approval, that a swap saves no trace of one, that no write tells a student where another lives, and that no reply says which suite another group has. Five scenes each run with two different secrets, and outsiders have to get the same bytes from every route.
+- That a swap, or a group's list of invitations, is shown only to its own students.
+- The other ways that invitations and swaps end, and the limits, including that an ended invitation frees its place.
+- What survives crashes, a full disk and overlapping requests. test/largest.stet runs the largest lottery and the largest swap through the built server.
 
-**Only tested:** that fair requests succeed (against a plain model), sign-in and who may read what, that approvals stay private, the other ways that invitations and swaps end, changes to the schedule, the limits, and what survives crashes and overlapping requests. test/largest.stet runs the largest lottery and the largest swap through the built server.
+Nothing tests that a swap can still be declined, and a token replaced, when memory is nearly full.
