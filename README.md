@@ -45,7 +45,9 @@ Until `accessible_cutoff`, a pick or a swap is refused if it would give an acces
 | | `POST /swaps` | `{"moves": [{"student", "from", "to"}, …]}`, where `from` and `to` are suites |
 | | `GET /swaps`, `GET /swaps/:id`, `POST /swaps/:id/agree` or `/decline` | Those that you're in |
 
-A list is `{"items", "next"}`, and `?from=NEXT` gets its next page. A refusal is `{"error", "message"}`. To retry a write safely, send it with an `Idempotency-Key` header. `GET /healthz` needs no token.
+A list is `{"items", "next"}`, and `?from=NEXT` gets its next page. A refusal is `{"error", "message"}`. `GET /healthz` needs no token.
+
+To retry a write safely, send it with an `Idempotency-Key` header. For a day, a repeat gets the first reply, or 409 `already_done` if that had a token or was over 2,000 bytes.
 
 ## What's proved
 These are proved of every change that any route saves (src/rules.stet), taking the store library's word for how its tables work. Each is also checked before a change is saved.

@@ -37,7 +37,9 @@ pub fn main() {
   host = settings.host("HOST") else "127.0.0.1"
   port = settings.port("PORT") else 8080
   officials = access.Officials.from_settings()
-  http_config = http.Config { max_body: 65_536 }
+
+  // Each caller can have 100,000 replies kept for retries, so long ones would fill the server.
+  http_config = http.Config { max_body: 65_536, max_kept_response: 2_000 }
 
   // Check the settings first, since opening the data may upgrade it, and that can't be undone.
   http_config.validate(host)
