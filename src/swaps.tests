@@ -98,6 +98,18 @@ test "the limit of 10 counts other people's swaps too, once they're agreed to" {
   })
 }
 
+test "a student with 10 open swaps can still give the last consent to another" {
+  with_server(() => {
+    (ann, bo, cy) = three_singles()
+    own = List.filled_by(10, _ => offer(ann, ann_and_bo).text_at("id"))
+    expect outcome(consent(ann, offer(cy, "ann elm yew, cy yew elm").text_at("id"))) == "200"
+    expect suites_of([ann, bo, cy]) == "yew oak elm"
+    for id in own {
+      expect ann.get("/swaps/{id}").text_at("status") == "superseded"
+    }
+  })
+}
+
 test "a swap that has expired is open again if staff extend closes" {
   with_server(() => {
     (ann, bo, _) = three_singles()
