@@ -105,6 +105,10 @@ fn agree(student: Student, request: Request, id: Str) -> Response {
 }
 
 pub fn give_consent(edit state: State, student: Str, id: Str, now: Moment) -> SwapView {
+  // The rules would let it refuse any consent.
+  claim is_fair_consent(old state, student, id, now)
+    == (succeeds or fails error.Error { code: "suite_reserved", .. })
+
   // Only the last consent can be refused for this, so nobody can ask about approvals alone.
   claim if fails error.Error { code: "suite_reserved", .. } {
     is_last_to_agree(old state, student, id)
@@ -134,6 +138,24 @@ pub fn give_consent(edit state: State, student: Str, id: Str, now: Moment) -> Sw
   }
 
   view(state, id, swap, now)
+}
+
+// Leaving aside accessible suites.
+spec fn is_fair_consent(state: State, student: Text, id: Text, now: Moment) -> Bool {
+  swap = state.swaps.row(id) else return false
+  schedule = state.schedule else return false
+  own = swap.moves.first_where(move => move.student == student) else return false
+  lives_there =
+    state.memberships.row(student) is some(it) and suite_held(state, it.group) == own.from
+  open_afterward = if is_last_to_agree(state, student, id) {
+    0
+  } else {
+    state.swaps.rows_with(it => it.open_agreement, student).size() + 1
+  }
+
+  swap.status is :open
+    and schedule.swaps_open <= now < schedule.closes
+    and (swap.agreed.has(student) or (lives_there and open_afterward <= 10))
 }
 
 spec fn is_last_to_agree(state: State, student: Text, id: Text) -> Bool {
