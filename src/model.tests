@@ -85,14 +85,17 @@ fn Model.pick(edit self, student: Int, suite: Suite) -> Bool {
   true
 }
 
-fn Model.may_agree(self, student: Int, legs: [Leg]) -> Bool {
+fn Model.may_agree(self, student: Int, legs: [Leg], stays_open: Bool) -> Bool {
   march(4) <= @now < march(9)
     and legs.any(leg => leg.student == student and @home(student) == leg.from)
-    and @deals.count(it => it.is_open and it.agreed.has(student)) < 10
+    and (not stays_open or @deals.count(it => it.is_open and it.agreed.has(student)) < 10)
 }
 
 fn Model.propose(edit self, student: Int, legs: [Leg], reply: Reply) -> Bool {
-  if legs.any(leg => leg.from == leg.to) or not @may_agree(student, legs) { return false }
+  if legs.any(leg => leg.from == leg.to) or not @may_agree(student, legs, stays_open: true) {
+    return false
+  }
+
   @deals.push(Deal { id: reply.text_at("id"), legs, agreed: [student] })
   true
 }
@@ -101,8 +104,9 @@ fn Model.agree(edit self, student: Int, at: Int) -> Bool {
   deal = copy @deals[at]
   if not deal.is_open { return false }
   if deal.agreed.has(student) { return march(4) <= @now < march(9) }
-  if not @may_agree(student, deal.legs) { return false }
-  if deal.agreed.size + 1 < deal.legs.size {
+  stays_open = deal.agreed.size + 1 < deal.legs.size
+  if not @may_agree(student, deal.legs, stays_open) { return false }
+  if stays_open {
     @deals[at].agreed.push(student)
     return true
   }

@@ -78,7 +78,8 @@ fn propose(student: Student, request: Request, proposal: Proposal) -> Response {
       }
     }
 
-    check_may_agree(state, tx.user_id, proposal.moves)
+    check_own_move(state, tx.user_id, proposal.moves)
+    check_room_for_open_swap(state, tx.user_id)
     if state.swaps.count_by(it => it.proposer, tx.user_id) >= max_proposals {
       fail error.conflict("you may propose {max_proposals} swaps in all", code: "too_many")
     }
@@ -124,12 +125,14 @@ pub fn give_consent(edit state: State, student: Str, id: Str, now: Moment) -> Sw
   var swap = swap_for(state, student, id)
   check_is_open(swap)
   check_swaps_are_open(state, now)
+  is_last = swap.moves.all(move => move.student == student or swap.agreed.has(move.student))
   if not swap.agreed.has(student) {
-    check_may_agree(state, student, swap.moves)
+    check_own_move(state, student, swap.moves)
+    if not is_last { check_room_for_open_swap(state, student) }
     swap.agreed.push(student)
   }
 
-  if swap.moves.all(move => swap.agreed.has(move.student)) { swap.status = :done }
+  if is_last { swap.status = :done }
   state.swaps.put(id, swap)
   if swap.status is :done {
     move_everyone(edit state, id, swap.moves)
@@ -289,13 +292,15 @@ fn check_swaps_are_open(state: State, now: Moment) {
   }
 }
 
-fn check_may_agree(state: State, student: Str, moves: [Move]) {
+fn check_own_move(state: State, student: Str, moves: [Move]) {
   own = moves.first_where(move => move.student == student)
     else fail error.forbidden("you have to be in a swap that you propose", code: "not_in_swap")
   if state.suite_of(student) != own.from {
     fail error.conflict("you don't live in the suite that you'd leave", code: "not_your_suite")
   }
+}
 
+fn check_room_for_open_swap(state: State, student: Str) {
   if state.swaps.count_by(it => it.open_agreement, student) >= max_open_agreements {
     fail error.conflict(
       "you may agree to {max_open_agreements} open swaps at once",
