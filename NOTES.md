@@ -2,9 +2,13 @@
 
 ## Open questions about the spec
 - **Whose consent does a swap need?** "Everyone's" is taken to mean everyone who moves. Suitemates who stay aren't asked.
+- **Does a student agree to a suite, or to the people in it?** To the suite. Their consent stands if its residents change before the swap is done, so they can end up with people they didn't expect. The alternative is to supersede the swap, which would tell them that someone there has moved.
+- **Should an expired swap come back?** It's open again if staff extend `closes`, with the consents that it had. So a student who saw `expired` can still be moved, unless they decline it. The alternative is to end it for good.
+- **Is `groups_due` a deadline for students?** It's only the earliest time for the draw. A group that forms or grows after it, but before staff draw, is in the lottery like any other. The alternative is to freeze the groups at `groups_due`.
 - **How private can an approval be?** Only the coordinator can read one. Even its student can't, since staff hand out students' tokens and could use one to look. But the rule itself tells something: whoever knows who took an accessible suite before the cutoff knows that one of them is approved, and a pick or a swap that's refused for this reason shows that none of them is. So if an accessible suite's only approved resident tries to swap out, the refusal points to them, and the others in that swap can work that out.
-- **Should vacancies show at once?** They do, so that groups can pick. Someone who knows when a group picked can watch `GET /suites` and work out where it lives.
-- **Where do students' tokens come from?** Staff issue them, so staff are trusted not to act as a student. A student can replace theirs with one that staff haven't seen.
+- **Should vacancies show at once?** They do, so that groups can pick. Someone who knows when a group picked can watch `GET /suites` and work out where it lives. A student whom a late group has invited does know, since the invitation ends at that moment. If the suite is accessible, they also learn that a member is approved. The alternative is to update the list only now and then, so more picks would be refused.
+- **Where do students' tokens come from?** Staff issue them, so staff are trusted not to act as a student. A student can replace theirs with one that staff haven't seen, but staff can replace it again. With it they could agree in the student's name, or try to pick an accessible suite and so learn whether the student is approved. The alternative is to sign students in through the college's own accounts.
+- **Should students have a rate limit?** They have none. A script can make the server keep about 250 MB of replies for a day, for each account, by sending 100,000 writes with an `Idempotency-Key`. A limit could also refuse a student who keeps trying a pick as their turn starts.
 - **Who sleeps in which bed?** The service gives each student a place in a suite, and its residents share out the rooms. Giving out the accessible room by name would show who is approved.
 - **What happens the next spring?** One data folder holds one draw. The next draw starts with a new folder.
 
@@ -17,7 +21,7 @@
 6. Only the coordinator can give, withdraw or read an approval.
 7. The lottery is drawn once, every order is equally likely, and my group's number never changes.
 8. A group with a number gains no members except by a swap, and its turn doesn't move once picking has opened.
-9. No reply tells another student where I live, unless they're in my group or I've agreed to a swap with them.
+9. No reply tells another student where I live, unless they're in my group or I've agreed to a swap with them. The open questions say what they can work out from several.
 10. Only staff and I can replace my token.
 
 ## Other rules
@@ -34,4 +38,5 @@
 - A student's swaps are listed newest first.
 - If the last consent is refused because of an accessible suite, it isn't saved. The swap stays open, and that student can agree again later.
 - Ids have 1 to 64 lower-case letters, digits, hyphens or underscores, and names up to 200 bytes. A turn lasts from a second to a week.
-- A draw has up to 50,000 students. A suite or a group holds up to 50, and a group has up to 100 invitations out. A swap moves up to 100. A student proposes up to 100 swaps in all, and can have agreed to 10 open ones at a time.
+- A draw has up to 50,000 students. A suite or a group holds up to 50, and a group has up to 100 invitations out. A swap moves up to 100. A student proposes up to 100 swaps in all, and can have agreed to 10 open ones at a time. A last consent doesn't count, since it ends its swap.
+- A student who misses the reply to `POST /me/token` can't retry, since the old token has ended. Staff have to give them another.

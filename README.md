@@ -67,9 +67,9 @@ The proofs below are about the functions that the handlers call, and about calls
 
 **The lottery is even** (src/lottery.stet), if the system's random numbers are. The groups' numbers depend only on how many groups there are and on one set of rolls, and no two sets of rolls give the same order. That there are as many sets as orders is left to arithmetic.
 
-**Picks and consents take effect** (src/picks.stet, src/swaps.stet). A pick is accepted exactly when it meets the rules above, and gets the suite that it asked for. A consent that's accepted is saved, and carries out the swap exactly when it's the last.
+**Picks and consents take effect** (src/picks.stet, src/swaps.stet). A pick is accepted exactly when it meets the rules above, and gets the suite that it asked for. A consent is accepted exactly when the swap is open and in its period, the student lives where it says, and they stay within their limit of 10 open swaps. The one exception is `suite_reserved`, below. A consent that's accepted is saved, and carries out the swap exactly when it's the last.
 
-**Privacy** (src/privacy.stet), leaving aside how long a reply takes:
+**Privacy** (src/privacy.stet), for one reply at a time, and leaving aside how long it takes. NOTES.md says what can still be worked out.
 - No GET's reply or refusal depends on who is approved, but for the coordinator's `GET /approvals`.
 - Approvals decide only whether a pick succeeds. One that would be refused anyway tells nothing, and one that succeeds doesn't show or save who is approved.
 - For a consent to a swap, approvals decide only whether it gets one fixed refusal, `suite_reserved`. Only the last consent can get that.
@@ -78,10 +78,11 @@ The proofs below are about the functions that the handlers call, and about calls
 ## What's only tested
 - Sign-in, which gives each caller their id and role, and which roles may read what.
 - That the lottery's route gives out the shuffled numbers. Over 120 draws, each order of three groups comes about as often.
-- That fair requests other than picks succeed, against a plain model.
+- That fair requests other than picks and consents succeed, against a plain model.
+- That a student's request means what it says. The rules show that only your own request adds you to a group or gives your consent, but not that it was an accept or an agree, and not a decline.
 - The rest of privacy: that no other write shows an approval, that a swap saves no trace of one, that no write tells a student where another lives, and that no reply says which suite another group has. Five scenes each run with two different secrets, and outsiders have to get the same bytes from every route.
-- That a swap, or a group's list of invitations, is shown only to its own students.
-- The other ways that invitations and swaps end, and the limits, including that an ended invitation frees its place.
+- That a swap, or a group's list of invitations, is shown only to its own students, and that only they can decline the swap.
+- The other ways that invitations and swaps end, and the limits, including that an ended invitation frees its place, and that long replies aren't kept for retries.
 - What survives crashes, a full disk and overlapping requests. test/largest.stet runs the largest lottery and the largest swap through the built server.
 
-Nothing tests that a swap can still be declined, and a token replaced, when memory is nearly full.
+A swap can still be declined, and a token replaced, when memory is too full to enroll a student. That has only been tried by hand.
