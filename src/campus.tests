@@ -113,6 +113,16 @@ pub fn move_in(homes: [(Str, List<TestClient>)]) {
   for (suite, students) in homes { expect choose(students[0], suite).status() == 200 }
 }
 
+// Ann, Bo and Cy live alone in elm, oak and yew, and swaps are open.
+pub fn three_singles() -> (TestClient, TestClient, TestClient) {
+  (ann, bo, cy) = (enroll("ann"), enroll("bo"), enroll("cy"))
+  move_in([("elm", [ann]), ("oak", [bo]), ("yew", [cy])])
+  (ann, bo, cy)
+}
+
+pub const ann_and_bo = "ann elm oak, bo oak elm"
+pub const all_three = "ann elm oak, bo oak yew, cy yew elm"
+
 pub fn consent(student: TestClient, swap: Str) -> Reply { student.post("/swaps/{swap}/agree", "") }
 
 pub fn suites_of(students: [TestClient]) -> Text {

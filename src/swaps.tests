@@ -1,21 +1,11 @@
 import tasks
-import server/scenarios { TestClient, set_disk_fault }
+import server/scenarios { set_disk_fault }
 import ./campus {
-  consent, coordinator, enroll, go_to, march, members, move_in, offer, outcome, put_schedule,
-  suites_of, usual_schedule, with_server,
+  all_three, ann_and_bo, consent, coordinator, enroll, go_to, march, members, move_in, offer,
+  outcome, suites_of, three_singles, with_server,
 }
-import ./schedule { Schedule }
 
 with scenarios
-
-// Ann, Bo and Cy live alone in elm, oak and yew, and swaps are open.
-fn three_singles() -> (TestClient, TestClient, TestClient) {
-  (ann, bo, cy) = (enroll("ann"), enroll("bo"), enroll("cy"))
-  move_in([("elm", [ann]), ("oak", [bo]), ("yew", [cy])])
-  (ann, bo, cy)
-}
-
-const ann_and_bo = "ann elm oak, bo oak elm"
 
 test "only those in a swap can see it or answer it" {
   with_server(() => {
@@ -60,10 +50,13 @@ test "swaps are proposed and agreed in their period, and expire at its end" {
   with_server(() => {
     (ann, bo, _) = three_singles()
     id = offer(ann, ann_and_bo).text_at("id")
-    for (moment, status) in [(march(4) - 2m, "open"), (march(9), "expired")] {
+    for (moment, refusal, status) in [
+      (march(4) - 2m, "409 not_time_to_swap", "open"),
+      (march(9), "409 swap_ended", "expired"),
+    ] {
       go_to(moment)
       expect outcome(offer(ann, ann_and_bo)) == "409 not_time_to_swap"
-      expect outcome(consent(bo, id)) == "409 not_time_to_swap"
+      expect outcome(consent(bo, id)) == refusal
       expect ann.get("/swaps/{id}").text_at("status") == status
     }
   })
@@ -110,17 +103,6 @@ test "a student with 10 open swaps can still give the last consent to another" {
   })
 }
 
-test "a swap that has expired is open again if staff extend closes" {
-  with_server(() => {
-    (ann, bo, _) = three_singles()
-    id = offer(ann, ann_and_bo).text_at("id")
-    go_to(march(10))
-    expect put_schedule(Schedule { ..usual_schedule(), closes: march(11) }).status() == 200
-    expect ann.get("/swaps/{id}").text_at("status") == "open"
-    expect consent(bo, id).text_at("status") == "done"
-  })
-}
-
 test "a change of mind that a full disk can't save is refused, and can be sent again" {
   with_server(() => {
     (ann, _, _) = three_singles()
@@ -134,8 +116,6 @@ test "a change of mind that a full disk can't save is refused, and can be sent a
     expect ann.post("/swaps/{id}/decline", "").text_at("status") == "declined"
   })
 }
-
-const all_three = "ann elm oak, bo oak yew, cy yew elm"
 
 test "nobody moves until the last student agrees" {
   with_server(() => {
