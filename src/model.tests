@@ -6,6 +6,7 @@ import ./campus {
   choose, consent, coordinator, enroll, go_to, join, march, offer, put_schedule, put_suite,
   send_invitation, staff, usual_schedule, with_server,
 }
+import ./schedule { Schedule }
 
 const names: [Str] = ["ann", "bo", "cy", "di", "ed", "flo"]
 
@@ -20,10 +21,12 @@ table Suite | beds: Int | accessible: Bool {
 data Team { id: Text, members: List<Int>, number: Int? = none, suite: Suite? = none }
 data Invite { to: Int, team: Text, by: Int, sent: Moment }
 data Leg { student: Int, from: Suite, to: Suite }
-data Deal { id: Text, legs: List<Leg>, agreed: List<Int>, is_open: Bool = true }
+type Status = open | done | declined | superseded | expired
+data Deal { id: Text, legs: List<Leg>, agreed: List<Int>, status: Status = :open }
 
 type Model {
   now: Moment,
+  schedule: Schedule,
   turns: Int? = none,
   teams: List<Team> = [],
   invites: List<Invite> = [],
@@ -34,6 +37,14 @@ type Model {
 fn Model.team_at(self, student: Int) -> Int? { @teams.find_where(it => it.members.has(student)) }
 fn Model.home(self, student: Int) -> Suite? { @teams[try @team_at(student)].suite }
 fn Team.is_open(self) -> Bool { @number is none and @suite is none }
+fn Deal.is_open(self) -> Bool { @status is :open }
+
+// This follows each change of the time or the schedule.
+fn Model.expire_deals(edit self) {
+  for edit deal in @deals {
+    if deal.is_open() and @now >= @schedule.closes { deal.status = :expired }
+  }
+}
 
 fn Model.suits(self, suite: Suite, residents: [Int]) -> Bool {
   not suite.accessible or @now >= march(6) or residents.any(it => @approved.has(it))
@@ -78,7 +89,10 @@ fn Model.pick(edit self, student: Int, suite: Suite) -> Bool {
   at = @team_at(student) else return false
   turns = @turns else return false
   team = copy @teams[at]
-  if not march(3) + 10m * ((team.number else turns + 1) - 1) <= @now < march(9) { return false }
+  if not march(3) + 10m * ((team.number else turns + 1) - 1) <= @now < @schedule.closes {
+    return false
+  }
+
   if team.suite is not none or @teams.any(it => it.suite == suite) { return false }
   if team.members.size != suite.beds or not @suits(suite, team.members) { return false }
   @teams[at].suite = suite
@@ -86,9 +100,9 @@ fn Model.pick(edit self, student: Int, suite: Suite) -> Bool {
 }
 
 fn Model.may_agree(self, student: Int, legs: [Leg], stays_open: Bool) -> Bool {
-  march(4) <= @now < march(9)
+  march(4) <= @now < @schedule.closes
     and legs.any(leg => leg.student == student and @home(student) == leg.from)
-    and (not stays_open or @deals.count(it => it.is_open and it.agreed.has(student)) < 10)
+    and (not stays_open or @deals.count(it => it.is_open() and it.agreed.has(student)) < 10)
 }
 
 fn Model.propose(edit self, student: Int, legs: [Leg], reply: Reply) -> Bool {
@@ -102,8 +116,8 @@ fn Model.propose(edit self, student: Int, legs: [Leg], reply: Reply) -> Bool {
 
 fn Model.agree(edit self, student: Int, at: Int) -> Bool {
   deal = copy @deals[at]
-  if not deal.is_open { return false }
-  if deal.agreed.has(student) { return march(4) <= @now < march(9) }
+  if not deal.is_open() { return false }
+  if deal.agreed.has(student) { return march(4) <= @now < @schedule.closes }
   stays_open = deal.agreed.size + 1 < deal.legs.size
   if not @may_agree(student, deal.legs, stays_open) { return false }
   if stays_open {
@@ -120,19 +134,22 @@ fn Model.agree(edit self, student: Int, at: Int) -> Bool {
   }
 
   @teams = teams
+  @deals[at].status = :done
   for edit other in @deals {
-    if deal.legs.any(leg => other.agreed.has(leg.student)) { other.is_open = false }
+    if other.is_open() and deal.legs.any(leg => other.agreed.has(leg.student)) {
+      other.status = :superseded
+    }
   }
 
   true
 }
 
 fn Model.decline(edit self, student: Int, at: Int) -> Bool {
-  if not @deals[at].is_open or not @deals[at].legs.any(leg => leg.student == student) {
+  if not @deals[at].is_open() or not @deals[at].legs.any(leg => leg.student == student) {
     return false
   }
 
-  @deals[at].is_open = false
+  @deals[at].status = :declined
   true
 }
 
@@ -213,6 +230,19 @@ fn expect_same_groups(model: Model) {
   }
 }
 
+fn expect_same_deals(model: Model, clients: [scenarios.TestClient]) {
+  for deal in model.deals {
+    expect clients[deal.legs[0].student].get("/swaps/{deal.id}").text_at("status")
+      == deal.status.name
+  }
+}
+
+fn reschedule(edit model: Model, schedule: Schedule) {
+  expect put_schedule(schedule).status() == 200
+  model.schedule = schedule
+  model.expire_deals()
+}
+
 fn draw(edit model: Model) {
   expect staff().post("/lottery", "").int_at("turns") == model.teams.size
   listed = staff().get("/groups")
@@ -248,19 +278,29 @@ test "a random draw goes as a plain model says" (seed: u32) with scenarios {
       (march(6) + 4m, picking),
       (march(7) + 5m, swapping),
       (march(9) + 6m, swapping),
+      (march(10) + 7m, swapping),
+      (march(12) + 8m, swapping),
     ]
 
-    var model = Model { now: march(1) }, rng = random.new(seed)
+    var model = Model { now: march(1), schedule: usual_schedule() }, rng = random.new(seed)
     for at, (moment, likely) in stages {
       kill()
       start([])
       go_to(moment)
       model.now = moment
+      model.expire_deals()
       if at == 1 { draw(edit model) }
       for _ in 0..30 {
+        if moment > march(10) and rng.chance(0.2) {
+          closes = march([5, 11, 13, 14][rng.below(4)])
+          reschedule(edit model, Schedule { ..model.schedule, closes })
+        }
+
         actions: [Action] = if rng.chance(0.75) { likely } else { Action.all }
         act(edit model, clients, edit rng, actions[rng.below(actions.size)])
       }
+
+      expect_same_deals(model, clients)
     }
   })
 }
