@@ -3,7 +3,6 @@
 ## Open questions about the spec
 - **Whose consent does a swap need?** "Everyone's" is taken to mean everyone who moves. Suitemates who stay aren't asked.
 - **Does a student agree to a suite, or to the people in it?** To the suite. Their consent stands if its residents change before the swap is done, so they can end up with people they didn't expect. The alternative is to supersede the swap, which would tell them that someone there has moved.
-- **Should an expired swap come back?** It's open again if staff extend `closes`, with the consents that it had. So a student who saw `expired` can still be moved, unless they decline it. The alternative is to end it for good.
 - **Is `groups_due` a deadline for students?** It's only the earliest time for the draw. A group that forms or grows after it, but before staff draw, is in the lottery like any other. The alternative is to freeze the groups at `groups_due`.
 - **How private can an approval be?** Only the coordinator can read one. Even its student can't, since staff hand out students' tokens and could use one to look. But the rule itself tells something: whoever knows who took an accessible suite before the cutoff knows that one of them is approved, and a pick or a swap that's refused for this reason shows that none of them is. So if an accessible suite's only approved resident tries to swap out, the refusal points to them, and the others in that swap can work that out.
 - **Should vacancies show at once?** They do, so that groups can pick. Someone who knows when a group picked can watch `GET /suites` and work out where it lives. A student whom a late group has invited does know, since the invitation ends at that moment. If the suite is accessible, they also learn that a member is approved. The alternative is to update the list only now and then, so more picks would be refused.
@@ -23,6 +22,7 @@
 8. A group with a number gains no members except by a swap, and its turn doesn't move once picking has opened.
 9. No reply tells another student where I live, unless they're in my group or I've agreed to a swap with them. The open questions say what they can work out from several.
 10. Only staff and I can replace my token.
+11. Once I've been shown that a swap has expired, it never moves anyone.
 
 ## Other rules
 - Staff can change or remove a suite only while it's vacant.
@@ -34,7 +34,10 @@
 - Inviting someone again renews their invitation. One that has ended doesn't count toward the group's limit.
 - Students aren't told who lives in other suites. So a proposal isn't checked against where the others live: each one's `from` is checked when they agree.
 - In a swap, everyone changes suite, and as many enter each suite as leave it. Nobody can swap into a vacant suite.
-- When a student moves, each other open swap that they had agreed to is `superseded`. A swap that's still open at `closes` shows as `expired`, and is open again if staff extend `closes`.
+- When a student moves, each other open swap that they had agreed to is `superseded`.
+- A swap that's still open when `closes` comes, or when staff set it to a time that has passed, is `expired` for good. Agreeing to it or declining it gets 409 `swap_ended`, and it's never superseded. It counts toward its proposer's 100 proposals, but toward nobody's 10 open swaps, and the same trade may be proposed afresh.
+- Extending `closes` before it comes leaves swaps open. Staff can extend it however many have expired.
+- No reply says that a swap has expired until that's saved. So just after `closes`, a request about swaps may wait a moment, and it gets a 5xx if the disk can't save anything.
 - A student's swaps are listed newest first.
 - If the last consent is refused because of an accessible suite, it isn't saved. The swap stays open, and that student can agree again later.
 - Ids have 1 to 64 lower-case letters, digits, hyphens or underscores, and names up to 200 bytes. A turn lasts from a second to a week.

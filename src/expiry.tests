@@ -128,3 +128,19 @@ test "a swap isn't shown as expired while a write from before closes is on its w
     expect seen == if is_extension { "open" } else { "done" }
   })
 }
+
+test "while an expiry can't be saved, a swap is shown as neither open nor expired" {
+  set_time_limit(120s)
+  with_server(() => {
+    (ann, bo, _) = three_singles()
+    id = offer(ann, ann_and_bo).text_at("id")
+    set_disk_fault(:full)
+    go_to(march(9))
+    expect ann.get("/swaps/{id}").status() == 504
+    expect consent(bo, id).status() == 503
+
+    set_disk_fault(:ok)
+    wait(2m)
+    expect status_of(ann, id) == "expired"
+  })
+}

@@ -42,8 +42,8 @@ fn reply_to(state: State, caller: Str, get: Get, now: Moment) -> Response {
       http.json_of(200, invitations.sent_page(state, caller, wanted, now))
     :received_invitations(wanted) =>
       http.json_of(200, invitations.received_page(state, caller, wanted, now))
-    :swaps(wanted) => http.json_of(200, swaps.page(state, caller, wanted, now))
-    :swap(id) => http.json_of(200, swaps.own_view(state, caller, id, now))
+    :swaps(wanted) => http.json_of(200, swaps.page(state, caller, wanted))
+    :swap(id) => http.json_of(200, swaps.own_view(state, caller, id))
   }
 }
 

@@ -15,6 +15,7 @@ pub State is saved_state.Stored {
       memberships: _,
       invitations: _,
       swaps: _,
+      swap_round: _,
       approvals: _,
     } = after
 

@@ -34,7 +34,10 @@ fn set(staff: Staff, request: Request, new: Schedule) -> Response {
       check_turns_fit(new, turns)
     }
 
+    // Open swaps expire if either the old `closes` or the new one has come.
+    state.expire_swaps_if_closed(tx.now)
     state.schedule = new
+    state.expire_swaps_if_closed(tx.now)
     http.json_of(200, new)
   })
 }

@@ -66,12 +66,20 @@ pub data Approval { by: Text, at: Moment }
 
 pub type SwapStatus = open | done | declined | superseded
 
-pub data Swap { proposed_by: Text, moves: Moves, agreed: List<Text>, status: SwapStatus }
+// `round` is the State's `swap_round` when it was proposed. One that has expired is still `open`
+// here, so ask `State.is_open`.
+pub data Swap {
+  proposed_by: Text,
+  moves: Moves,
+  agreed: List<Text>,
+  status: SwapStatus,
+  round: Int = 0,
+}
 
 pub data SwapIndexes {
   proposer: store.Index<Text>,
   student: store.Index<Text>,
-  open_agreement: store.Index<Text>,
+  open_agreement: store.Index<(Int, Text)>,  // by round and student
 }
 
 pub SwapIndexes is store.Indexes<Text, Swap> {
@@ -79,7 +87,7 @@ pub SwapIndexes is store.Indexes<Text, Swap> {
     @proposer.add(swap.proposed_by)
     for move in swap.moves { @student.add(move.student) }
     if swap.status is :open {
-      for student in swap.agreed { @open_agreement.add(student) }
+      for student in swap.agreed { @open_agreement.add((swap.round, student)) }
     }
   }
 }
@@ -94,6 +102,8 @@ pub type State {
   pub invitations: store.Table<(Text, Text), Invitation, store.InMemory, InvitationIndexes> =
     store.Table(),
   pub swaps: store.Table<Text, Swap, store.InMemory, SwapIndexes> = store.Table(),
+  // Moving on to the next expires every open swap, however many there are.
+  pub swap_round: Int = 0,
   approvals: store.Table<Text, Approval> = store.Table(),  // by student
 }
 
@@ -143,6 +153,18 @@ pub fn State.turn_starts(self, group: Group) -> Moment? {
   turns = try @turns
   (try @schedule).after_turns(if group.number is some(number) { number - 1 } else { turns })
 }
+
+pub fn State.is_closed(self, now: Moment) -> Bool { @schedule is some(it) and now >= it.closes }
+
+pub fn State.expire_swaps_if_closed(edit self, now: Moment) {
+  if @is_closed(now) { @swap_round += 1 }
+}
+
+pub fn State.has_expired(self, swap: Swap) -> Bool {
+  swap.status is :open and swap.round < @swap_round
+}
+
+pub fn State.is_open(self, swap: Swap) -> Bool { swap.status is :open and not @has_expired(swap) }
 
 // ## Approvals, which only the modules that package.stet lists may reach
 

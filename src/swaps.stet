@@ -5,6 +5,7 @@ import json { Json }
 import server/http { Created, Reply, Request, Response }
 import server/verbs { Verbs }
 import ./access { Student }
+import ./expiry
 import ./paging { Listing, listing, Wanted }
 import ./state { database, Membership, State, Swap }
 import ./terms { gain, Move, Moves }
@@ -15,6 +16,7 @@ pub fn add_routes(edit router: http.Router<Text>) {
   router.read("GET /swaps/:id", show)
   router.write("POST /swaps/:id/agree", agree)
   router.write("POST /swaps/:id/decline", decline)
+  router.background(expiry.save_when_due)
 }
 
 const max_proposals = 100
@@ -32,9 +34,11 @@ pub data SwapView is Json {
   agreed: List<Text>,
 }
 
-fn view(state: State, id: Str, swap: Swap, now: Moment) -> SwapView {
-  has_expired = swap.status is :open and state.schedule is some(it) and now >= it.closes
-  status = if has_expired { "expired" } else { swap.status.name }
+fn view(state: State, id: Str, swap: Swap) -> SwapView {
+  // It shows only an expiry that has been saved.
+  claim (result.status == "expired") == (swap.status is :open and swap.round < state.swap_round)
+
+  status = if state.has_expired(swap) { "expired" } else { swap.status.name }
   SwapView { id, status, proposed_by: swap.proposed_by, moves: swap.moves, agreed: swap.agreed }
 }
 
@@ -46,22 +50,22 @@ fn swap_for(state: State, student: Str, id: Str) -> Swap {
 }
 
 fn list(student: Student, request: Request, wanted: Wanted) -> Listing<SwapView> {
-  now = Clock.now()
-  database.read(request, state => page(state, student.caller.id, wanted, now))
+  expiry.wait_if_due()
+  database.read(request, state => page(state, student.caller.id, wanted))
 }
 
-pub fn page(state: State, student: Str, wanted: Wanted, now: Moment) -> Listing<SwapView> {
+pub fn page(state: State, student: Str, wanted: Wanted) -> Listing<SwapView> {
   rows = state.swaps.all_with_key(it => it.student, student).reversed()
-  listing(rows.page(wanted.from, wanted.limit, (id, swap) => view(state, id, swap, now)))
+  listing(rows.page(wanted.from, wanted.limit, (id, swap) => view(state, id, swap)))
 }
 
 fn show(student: Student, request: Request, id: Str) -> SwapView {
-  now = Clock.now()
-  database.read(request, state => own_view(state, student.caller.id, id, now))
+  expiry.wait_if_due()
+  database.read(request, state => own_view(state, student.caller.id, id))
 }
 
-pub fn own_view(state: State, student: Str, id: Str, now: Moment) -> SwapView {
-  view(state, id, swap_for(state, student, id), now)
+pub fn own_view(state: State, student: Str, id: Str) -> SwapView {
+  view(state, id, swap_for(state, student, id))
 }
 
 // This looks up nobody else's suite or approval, or a proposal would be a way to ask about them.
@@ -90,10 +94,11 @@ fn propose(student: Student, request: Request, proposal: Proposal) -> Response {
       moves: proposal.moves,
       agreed: [tx.user_id],
       status: :open,
+      round: state.swap_round,
     }
 
     state.swaps.insert(id, swap)
-    Created(view(state, id, swap, tx.now)).respond()
+    Created(view(state, id, swap)).respond()
   })
 }
 
@@ -102,7 +107,9 @@ fn propose(student: Student, request: Request, proposal: Proposal) -> Response {
 fn agree(student: Student, request: Request, id: Str) -> Response {
   database.write(request, student.caller, (state, tx) => {
     http.json_of(200, give_consent(edit state, tx.user_id, id, tx.now))
-  })
+  }) catch refusal {
+    fail once_final(refusal, id)
+  }
 }
 
 pub fn give_consent(edit state: State, student: Str, id: Str, now: Moment) -> SwapView {
@@ -123,7 +130,7 @@ pub fn give_consent(edit state: State, student: Str, id: Str, now: Moment) -> Sw
   }
 
   var swap = swap_for(state, student, id)
-  check_is_open(swap)
+  check_is_open(state, swap, now)
   check_swaps_are_open(state, now)
   is_last = swap.moves.all(move => move.student == student or swap.agreed.has(move.student))
   if not swap.agreed.has(student) {
@@ -140,7 +147,7 @@ pub fn give_consent(edit state: State, student: Str, id: Str, now: Moment) -> Sw
     supersede_agreements(edit state, swap.moves)
   }
 
-  view(state, id, swap, now)
+  view(state, id, swap)
 }
 
 // Leaving aside accessible suites.
@@ -153,10 +160,11 @@ spec fn is_fair_consent(state: State, student: Text, id: Text, now: Moment) -> B
   open_afterward = if is_last_to_agree(state, student, id) {
     0
   } else {
-    state.swaps.rows_with(it => it.open_agreement, student).size() + 1
+    state.swaps.rows_with(it => it.open_agreement, (state.swap_round, student)).size() + 1
   }
 
   swap.status is :open
+    and swap.round >= state.swap_round
     and schedule.swaps_open <= now < schedule.closes
     and (swap.agreed.has(student) or (lives_there and open_afterward <= 10))
 }
@@ -263,8 +271,12 @@ fn supersede_agreements(edit state: State, moves: [Move]) {
   }
 
   for move in moves {
-    for id in state.swaps.all_with_key(it => it.open_agreement, move.student).keys() {
-      _ = state.swaps.update(id, swap => if swap.status is :open { swap.status = :superseded })
+    for id in state.swaps
+        .all_with_key(it => it.open_agreement, (state.swap_round, move.student))
+        .keys() {
+      if state.swaps.get(id) is some(swap) and state.is_open(swap) {
+        state.swaps.put(id, Swap { ..swap, status: :superseded })
+      }
     }
   }
 }
@@ -273,17 +285,33 @@ fn decline(student: Student, request: Request, id: Str) -> Response {
   database.write(request, student.caller, (state, tx) => {
     tx.allow_when_full()  // Consent can always be taken back.
     var swap = swap_for(state, tx.user_id, id)
-    check_is_open(swap)
+    check_is_open(state, swap, tx.now)
     swap.status = :declined
     state.swaps.put(id, swap)
-    http.json_of(200, view(state, id, swap, tx.now))
-  })
+    http.json_of(200, view(state, id, swap))
+  }) catch refusal {
+    fail once_final(refusal, id)
+  }
 }
 
-fn check_is_open(swap: Swap) {
+fn check_is_open(state: State, swap: Swap, now: Moment) {
   if swap.status is not :open {
     fail error.conflict("that swap is {swap.status}", code: "swap_ended")
   }
+
+  if state.has_expired(swap) or state.is_closed(now) {
+    fail error.conflict("that swap is expired", code: "swap_ended")
+  }
+}
+
+// A change that's refused saves nothing, so one that says a swap has ended waits for that to be
+// saved.
+fn once_final(take refusal: error.Error, id: Str) -> error.Error {
+  if refusal.code == "swap_ended" {
+    expiry.wait_until_saved(state => state.swaps.get(id) is some(swap) and not state.is_open(swap))
+  }
+
+  refusal
 }
 
 fn check_swaps_are_open(state: State, now: Moment) {
@@ -301,7 +329,8 @@ fn check_own_move(state: State, student: Str, moves: [Move]) {
 }
 
 fn check_room_for_open_swap(state: State, student: Str) {
-  if state.swaps.count_by(it => it.open_agreement, student) >= max_open_agreements {
+  if state.swaps.count_by(it => it.open_agreement, (state.swap_round, student))
+      >= max_open_agreements {
     fail error.conflict(
       "you may agree to {max_open_agreements} open swaps at once",
       code: "too_many",
