@@ -95,6 +95,16 @@ pub State is saved_state.Stored {
     )
     proved require whole
 
+    for_good = tx.keeps_rule(
+      "a swap that's open at closes has expired for good",
+      expiry_is_final(before, after, tx.now),
+    )
+    proved require for_good
+
+    not_early =
+      tx.keeps_rule("a swap doesn't expire before closes", expiry_is_on_time(before, after, tx.now))
+    proved require not_early
+
     settled = tx.keeps_rule(
       "only a swap moves anyone into or out of a suite that's taken",
       residents_move_by_swap(before, after),
@@ -300,6 +310,27 @@ fn swaps_are_whole(before: State, after: State, now: Moment) -> Bool {
     })
   })
 }
+
+// Since an expired swap never changes, it's never marked done, and so moves nobody.
+fn expiry_is_final(before: State, after: State, now: Moment) -> Bool {
+  was_closed = has_closed(before, now)
+  must_end_round = after.schedule != before.schedule and (was_closed or has_closed(after, now))
+  after.swap_round >= before.swap_round
+    and (not must_end_round or after.swap_round > before.swap_round)
+    and after.swaps.all_changes(before.swaps, (_, old_swap, new_swap) => {
+      was = old_swap else return true
+      not was_closed and was.round >= before.swap_round and new_swap?.round == was.round
+    })
+}
+
+fn expiry_is_on_time(before: State, after: State, now: Moment) -> Bool {
+  (after.swap_round == before.swap_round or has_closed(before, now) or has_closed(after, now))
+    and after.swaps.all_changes(before.swaps, (_, old_swap, new_swap) => {
+      old_swap is not none or new_swap?.round == after.swap_round
+    })
+}
+
+fn has_closed(state: State, now: Moment) -> Bool { state.schedule is some(it) and it.closes <= now }
 
 fn residents_move_by_swap(before: State, after: State) -> Bool {
   after.memberships.all_changes(before.memberships, (student, _, _) => {

@@ -337,6 +337,55 @@ test "a swap moves everyone, once they've all agreed" {
     == "nobody joins or leaves a group without agreeing"
 }
 
+const for_good = "a swap that's open at closes has expired for good"
+
+test "a swap that has expired never changes, and its round never comes back" {
+  declined = trade(["bo"], :declined)
+  for (swap_round, now, expected) in [(0, 399, ""), (0, 400, for_good), (1, 399, for_good)] {
+    before = State { ..about_to_swap(), swap_round }
+    expect broken_rule(before, "bo", state => state.swaps.put("s", declined), now) == expected
+  }
+
+  expired = State { ..about_to_swap(), swap_round: 1 }
+  expect broken_rule(expired, "cy", state => {
+    state.swap_places()
+    state.finish_swap(["bo", "cy"])
+  }, 200) == for_good
+
+  expect broken_rule(expired, "bo", state => { state.swap_round = 0 }, 400) == for_good
+  ahead = Swap { ..trade(["bo"]), round: 1 }
+  expect broken_rule(about_to_swap(), "bo", state => state.swaps.put("s", ahead), 200) == for_good
+}
+
+test "a new schedule ends the round just if the old or the new closes has come" {
+  early = "a swap doesn't expire before closes"
+  for (closes, now, has_come) in [
+    (500, 399, false),
+    (500, 400, true),
+    (300, 299, false),
+    (300, 300, true),
+  ] {
+    for (swap_round, expected) in [
+      (0, if has_come { for_good } else { "" }),
+      (1, if has_come { "" } else { early }),
+    ] {
+      expect broken_rule(about_to_swap(), "staff:sam", state => {
+        state.schedule = Schedule { ..sample_schedule(), closes: at(closes) }
+        state.swap_round = swap_round
+      }, now) == expected
+    }
+  }
+}
+
+test "a swap is proposed in the current round" {
+  rule = "a swap doesn't expire before closes"
+  before = State { ..drawn(), swap_round: 1 }
+  for (round, expected) in [(0, rule), (1, ""), (2, rule)] {
+    swap = Swap { ..trade(["bo"]), round }
+    expect broken_rule(before, "bo", state => state.swaps.put("s", swap), 200) == expected
+  }
+}
+
 test "only a swap moves anyone into or out of a suite that's taken" {
   var before = about_to_swap()
   before.invitations.put(("bo", "pair"), Invitation { invited_by: "ann", expires: at(50) })
