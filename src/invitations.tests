@@ -1,6 +1,9 @@
 import tasks
 import server/scenarios { move_clock }
-import ./campus { enroll, form_group, join, members, outcome, send_invitation, with_server }
+import ./campus {
+  enroll, form_group, go_to, join, march, members, outcome, put_schedule, send_invitation,
+  usual_schedule, with_server,
+}
 
 with scenarios
 
@@ -105,6 +108,11 @@ test "a group has at most 100 live invitations and 50 members" {
     expect send_invitation(ann, "s0").status() == 201
 
     for other in others[..49] { expect join(other, group).status() == 200 }
+    expect outcome(join(others[49], group)) == "409 group_full"
+
+    // That comes before the deadline's refusal.
+    expect put_schedule(usual_schedule()).status() == 200
+    go_to(march(2))
     expect outcome(join(others[49], group)) == "409 group_full"
   })
 }
