@@ -39,6 +39,8 @@ fn Model.home(self, student: Int) -> Suite? { @teams[try @team_at(student)].suit
 fn Team.is_open(self) -> Bool { @number is none and @suite is none }
 fn Deal.is_open(self) -> Bool { @status is :open }
 
+fn Model.is_too_late(self) -> Bool { @turns is none and @now >= @schedule.groups_due }
+
 // This follows each change of the time or the schedule.
 fn Model.expire_deals(edit self) {
   for edit deal in @deals {
@@ -53,7 +55,7 @@ fn Model.suits(self, suite: Suite, residents: [Int]) -> Bool {
 // Each of these says whether the request should succeed, and if so changes the model.
 
 fn Model.found(edit self, student: Int, reply: Reply) -> Bool {
-  if @team_at(student) is not none { return false }
+  if @team_at(student) is not none or @is_too_late() { return false }
   @teams.push(Team { id: reply.text_at("id"), members: [student] })
   true
 }
@@ -79,7 +81,7 @@ fn Model.accept(edit self, student: Int, team: Str) -> Bool {
   found = @invites.find_where(it => it.to == student and it.team == team) else return false
   at = @teams.find_where(it => it.id == team) else return false
   if @now >= @invites[found].sent + 72h or not @teams[at].is_open() { return false }
-  if @team_at(student) is not none { return false }
+  if @team_at(student) is not none or @is_too_late() { return false }
   @teams[at].members.push(student)
   @invites.remove(found)
   true
@@ -271,6 +273,7 @@ test "a random draw goes as a plain model says" (seed: u32) with scenarios {
     stages = [
       (march(1) + 10h, forming),
       (march(2) + 1m, forming),
+      (march(2) + 2h, forming),
       (march(3) + 1m, picking),
       (march(3) + 11m, picking),
       (march(4) + 2m, picking),
@@ -289,8 +292,13 @@ test "a random draw goes as a plain model says" (seed: u32) with scenarios {
       go_to(moment)
       model.now = moment
       model.expire_deals()
-      if at == 1 { draw(edit model) }
+      if at == 2 { draw(edit model) }
       for _ in 0..30 {
+        if at == 1 and rng.chance(0.1) {
+          groups_due = march(2) + 1h * rng.below(2)
+          reschedule(edit model, Schedule { ..model.schedule, groups_due })
+        }
+
         if moment > march(10) and rng.chance(0.2) {
           closes = march([5, 11, 13, 14][rng.below(4)])
           reschedule(edit model, Schedule { ..model.schedule, closes })

@@ -52,6 +52,12 @@ pub State is saved_state.Stored {
     )
     proved require numbered
 
+    deadline = tx.keeps_rule(
+      "between groups_due and the draw, nobody starts or joins a group",
+      groups_form_in_time(before, after, tx.now),
+    )
+    proved require deadline
+
     steady = tx.keeps_rule(
       "after the draw, turns move only while they're all to come",
       turns_stay_put(before, after, tx.now),
@@ -179,6 +185,16 @@ fn invitations_are_from_members(before: State, after: State, caller: Str, now: M
       and invitation.invited_by == caller
       and invitation.expires == now + 72h
   })
+}
+
+// Nobody has a suite to swap before the draw, but a proof starts from any rows at all.
+fn groups_form_in_time(before: State, after: State, now: Moment) -> Bool {
+  is_frozen = before.turns is none and before.schedule is some(it) and it.groups_due <= now
+  if not is_frozen { return true }
+  after.groups.all_changes(before.groups, (_, old_group, _) => old_group is not none)
+    and after.memberships.all_changes(before.memberships, (student, _, new) => {
+      new is none or is_swapped(before, after, student)
+    })
 }
 
 fn numbered_groups_are_closed(before: State, after: State) -> Bool {

@@ -74,6 +74,23 @@ test "only a member invites to a group, and for 72 hours" {
   }
 }
 
+test "between groups_due and the draw, nobody starts or joins a group" {
+  rule = "between groups_due and the draw, nobody starts or joins a group"
+  for (before, now, expected) in [
+    (sample(), 59, ""),
+    (sample(), 60, rule),
+    (sample(), 400, rule),
+    (State { ..sample(), schedule: none }, 60, ""),
+    (State { ..sample(), turns: 0 }, 60, ""),
+  ] {
+    var invited = copy before
+    invited.invitations.put(("di", "pair"), Invitation { invited_by: "ann", expires: at(500) })
+    expect broken_rule(invited, "di", state => state.join("di", "pair"), now) == expected
+    expect broken_rule(before, "di", state => state.groups.put("new", Group {}), now) == expected
+    expect broken_rule(before, "bo", state => state.memberships.remove("bo"), now) == ""
+  }
+}
+
 fn State.draw(edit self, pair: Int? = 1, solo: Int? = 2, turns: Size = 2) {
   @groups.put("pair", Group { number: pair })
   @groups.put("solo", Group { number: solo })
