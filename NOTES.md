@@ -3,7 +3,6 @@
 ## Open questions about the spec
 - **Whose consent does a swap need?** "Everyone's" is taken to mean everyone who moves. Suitemates who stay aren't asked.
 - **Does a student agree to a suite, or to the people in it?** To the suite. Their consent stands if its residents change before the swap is done, so they can end up with people they didn't expect. The alternative is to supersede the swap, which would tell them that someone there has moved.
-- **Is `groups_due` a deadline for students?** It's only the earliest time for the draw. A group that forms or grows after it, but before staff draw, is in the lottery like any other. The alternative is to freeze the groups at `groups_due`.
 - **How private can an approval be?** Only the coordinator can read one. Even its student can't, since staff hand out students' tokens and could use one to look. But the rule itself tells something: whoever knows who took an accessible suite before the cutoff knows that one of them is approved, and a pick or a swap that's refused for this reason shows that none of them is. So if an accessible suite's only approved resident tries to swap out, the refusal points to them, and the others in that swap can work that out.
 - **Should vacancies show at once?** They do, so that groups can pick. Someone who knows when a group picked can watch `GET /suites` and work out where it lives. A student whom a late group has invited does know, since the invitation ends at that moment. If the suite is accessible, they also learn that a member is approved. The alternative is to update the list only now and then, so more picks would be refused.
 - **Where do students' tokens come from?** Staff issue them, so staff are trusted not to act as a student. A student can replace theirs with one that staff haven't seen, but staff can replace it again. With it they could agree in the student's name, or try to pick an accessible suite and so learn whether the student is approved. The alternative is to sign students in through the college's own accounts.
@@ -23,11 +22,13 @@
 9. No reply tells another student where I live, unless they're in my group or I've agreed to a swap with them. The open questions say what they can work out from several.
 10. Only staff and I can replace my token.
 11. Once I've been shown that a swap has expired, it never moves anyone.
+12. Between `groups_due` and the draw, nobody starts or joins a group.
 
 ## Other rules
 - Staff can change or remove a suite only while it's vacant.
 - A schedule's times go in the order `groups_due`, `picking_opens`, `swaps_open`, `closes`, and the cutoff may be at any time. Every turn has to end by `swaps_open`.
 - After the draw, `picking_opens` and `turn_seconds` can change only while the old and the new `picking_opens` are both still to come. The other times can still change.
+- From `groups_due` until the draw, starting a group or accepting an invitation gets 409 `past_groups_due`, unless another refusal applies. Students can still leave, invite, decline and withdraw. With no schedule there's no deadline, and before the draw staff can reopen the groups by moving `groups_due` later.
 - Moving the cutoff, or withdrawing an approval, takes nobody's suite away.
 - A student has to leave one group before accepting an invitation to another. Nobody can remove a member, and a group with a suite can be left only by a swap.
 - A group that everyone leaves is gone, and its turn passes unused.

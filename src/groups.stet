@@ -27,6 +27,16 @@ pub fn check_has_no_group(state: State, student: Str) {
   }
 }
 
+// So that who is in the lottery doesn't depend on when staff draw it.
+pub fn check_deadline(state: State, now: Moment) {
+  if state.turns is none and state.schedule is some(it) and now >= it.groups_due {
+    fail error.conflict(
+      "nobody can start or join a group from groups_due until the draw",
+      code: "past_groups_due",
+    )
+  }
+}
+
 pub data MemberView { id: Text, name: Text }
 
 pub data GroupView {
@@ -70,6 +80,7 @@ pub fn own_view(state: State, student: Str) -> GroupView { view(state, group_of(
 fn start_own(student: Student, request: Request) -> Response {
   database.write(request, student.caller, (state, tx) => {
     check_has_no_group(state, tx.user_id)
+    check_deadline(state, tx.now)
     id = tx.new_id()
     state.groups.insert(id, Group {})
     state.memberships.insert(tx.user_id, Membership { group: id })

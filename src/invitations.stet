@@ -106,6 +106,7 @@ fn accept(student: Student, request: Request, group: Str) -> Response {
       fail error.conflict("no suite has more than {max_beds} beds", code: "group_full")
     }
 
+    groups.check_deadline(state, tx.now)
     state.memberships.insert(tx.user_id, Membership { group })
     http.json_of(200, groups.view(state, group))
   })

@@ -5,7 +5,7 @@ pub type TurnSeconds = Int where 1 <= it <= 604_800, "must be from a second to a
 
 // Each period includes the moment that it starts, and not the one that it ends.
 pub data Schedule {
-  groups_due: Moment,  // The lottery isn't drawn before this.
+  groups_due: Moment,  // From this until the draw, nobody starts or joins a group.
   picking_opens: Moment,
   turn_seconds: TurnSeconds,
   swaps_open: Moment,
