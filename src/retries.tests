@@ -1,9 +1,9 @@
 // The server keeps a write's reply for a day, in case it's sent again with the same
-// Idempotency-Key. These use the two writes with long replies that a student can make without end.
-import server/scenarios { TestClient, stored_rows }
+// Idempotency-Key. These use writes that a caller can make without end.
+import server/scenarios { TestClient, kill, move_clock, start, stored_rows }
 import ./campus {
-  consent, enroll, form_group, join, move_in, offer, outcome, send_invitation, suites_of,
-  with_server,
+  consent, coordinator, enroll, form_group, join, move_in, offer, outcome, send_invitation, staff,
+  suites_of, with_server,
 }
 
 with scenarios
@@ -74,5 +74,55 @@ test "a retry of a swap between two full suites of eight gets its first reply" {
       first = consent(retrying, swap)
       expect first.status() == 200 and consent(retrying, swap).body == first.body
     }
+  })
+}
+
+test "a student has 10,000 keys in a day, and can still retry, or write with none" {
+  set_time_limit(5m)
+  with_server(() => {
+    (ann, bo, cy) = (enroll("ann"), enroll("bo"), enroll("cy"))
+    first = with_key(ann, "first").post("/group", "")
+    for i in 0..9_999 {
+      expect send_invitation(with_key(ann, "key-{i}"), "bo").status() == 201
+    }
+
+    one_more = with_key(ann, "one-more")
+    expect outcome(send_invitation(one_more, "bo")) == "429 too_many"
+    expect outcome(send_invitation(ann, "bo")) == "201"
+    again = with_key(ann, "first").post("/group", "")
+    expect again.status() == 201 and again.body == first.body
+    expect outcome(with_key(bo, "first").post("/group", "")) == "201"
+
+    // Neither a restart nor a new token starts the count again.
+    kill()
+    start([])
+    expect outcome(one_more.post("/me/token", "")) == "429 too_many"
+    renewed = with_key(campus.bearer("ann", ann.post("/me/token", "").text_at("token")), "one-more")
+    move_clock(23h)
+    expect outcome(send_invitation(renewed, "cy")) == "429 too_many"
+    expect cy.get("/invitations").int_at("items.size") == 0
+
+    move_clock(1h)
+    expect outcome(send_invitation(renewed, "cy")) == "201"
+  })
+}
+
+test "staff and the coordinator have 10,000 keys each too" {
+  set_time_limit(5m)
+  is_staff = each(true, false)
+  with_server(() => {
+    _ = enroll("ann")
+    (official, method, path, done) = if is_staff {
+      (staff(), "POST", "/students/ann/token", "200")
+    } else {
+      (coordinator(), "PUT", "/approvals/ann", "204")
+    }
+
+    for i in 0..10_000 {
+      expect outcome(with_key(official, "key-{i}").call(method, path, "")) == done
+    }
+
+    expect outcome(with_key(official, "one-more").call(method, path, "")) == "429 too_many"
+    expect outcome(official.call(method, path, "")) == done
   })
 }
