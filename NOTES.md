@@ -6,7 +6,6 @@
 - **How private can an approval be?** Only the coordinator can read one. Even its student can't, since staff hand out students' tokens and could use one to look. But the rule itself tells something: whoever knows who took an accessible suite before the cutoff knows that one of them is approved, and a pick or a swap that's refused for this reason shows that none of them is. So if an accessible suite's only approved resident tries to swap out, the refusal points to them, and the others in that swap can work that out.
 - **Should vacancies show at once?** They do, so that groups can pick. Someone who knows when a group picked can watch `GET /suites` and work out where it lives. A student whom a late group has invited does know, since the invitation ends at that moment. If the suite is accessible, they also learn that a member is approved. The alternative is to update the list only now and then, so more picks would be refused.
 - **Where do students' tokens come from?** Staff issue them, so staff are trusted not to act as a student. A student can replace theirs with one that staff haven't seen, but staff can replace it again. With it they could agree in the student's name, or try to pick an accessible suite and so learn whether the student is approved. The alternative is to sign students in through the college's own accounts.
-- **Should students have a rate limit?** They have none. A script can make the server keep about 250 MB of replies for a day, for each account, by sending 100,000 writes with an `Idempotency-Key`. A limit could also refuse a student who keeps trying a pick as their turn starts.
 - **Who sleeps in which bed?** The service gives each student a place in a suite, and its residents share out the rooms. Giving out the accessible room by name would show who is approved.
 - **What happens the next spring?** One data folder holds one draw. The next draw starts with a new folder.
 
@@ -41,6 +40,7 @@
 - No reply says that a swap has expired until that's saved. So just after `closes`, a request about swaps may wait a moment, and it gets a 5xx if the disk can't save anything.
 - A student's swaps are listed newest first.
 - If the last consent is refused because of an accessible suite, it isn't saved. The swap stays open, and that student can agree again later.
+- An `Idempotency-Key` counts toward its caller's 10,000 from when its write is saved until a moment over a day later. A refused write uses none.
 - Ids have 1 to 64 lower-case letters, digits, hyphens or underscores, and names up to 200 bytes. A turn lasts from a second to a week.
 - A draw has up to 50,000 students. A suite or a group holds up to 50, and a group has up to 100 invitations out. A swap moves up to 100. A student proposes up to 100 swaps in all, and can have agreed to 10 open ones at a time. A last consent doesn't count, since it ends its swap.
 - A student who misses the reply to `POST /me/token` can't retry, since the old token has ended. Staff have to give them another.

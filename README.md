@@ -49,6 +49,8 @@ A list is `{"items", "next"}`, and `?from=NEXT` gets its next page. A refusal is
 
 To retry a write safely, send it with an `Idempotency-Key` header. For a day, a repeat gets the first reply, or 409 `already_done` if that had a token or was over 2,000 bytes.
 
+Each caller, of any role, may use 10,000 keys in a day. A write with a further key gets 429 `too_many`, and changes nothing. Their writes with no key still work, and so do their retries with an earlier key. **Staff can enroll more than 10,000 students in a day by sending no keys.** A repeat then gets 409 `id_taken`, and `POST /students/:id/token` replaces a token whose reply was lost. There's no other rate limit.
+
 ## What's proved
 These are proved of every change that any route saves (src/rules.stet), taking the store library's word for how its tables work. Each is also checked before a change is saved.
 - A student joins or leaves a group only by their own request, or by a swap that they agreed to. Joining an existing group any other way takes an invitation that hasn't expired, which only a member can send, and which is for 72 hours.

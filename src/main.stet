@@ -38,12 +38,13 @@ pub fn main() {
   port = settings.port("PORT") else 8080
   officials = access.Officials.from_settings()
 
-  // Each caller can have 100,000 replies kept for retries, so long ones would fill the server.
+  // Replies are kept for a day for retries, so these limit how much one caller can store.
+  store_options = saved_state.Options { max_idempotency_keys_per_caller: 10_000 }
   http_config = http.Config { max_body: 65_536, max_kept_response: 2_000 }
 
   // Check the settings first, since opening the data may upgrade it, and that can't be undone.
   http_config.validate(host)
-  with saved_state.Store = database.open() {
+  with saved_state.Store = database.open(store_options) {
     cores.each(config.core_count(port), _ => {
       http.serve(
         host,

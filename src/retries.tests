@@ -102,7 +102,9 @@ test "a student has 10,000 keys in a day, and can still retry, or write with non
     expect outcome(send_invitation(renewed, "cy")) == "429 too_many"
     expect cy.get("/invitations").int_at("items.size") == 0
 
+    // A key counts until the store's upkeep has removed it, which takes a moment.
     move_clock(1h)
+    scenarios.wait(1m)
     expect outcome(send_invitation(renewed, "cy")) == "201"
   })
 }
