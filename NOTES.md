@@ -22,6 +22,7 @@
 10. Only staff and I can replace my token.
 11. Once I've been shown that a swap has expired, it never moves anyone.
 12. Between `groups_due` and the draw, nobody starts or joins a group.
+13. When memory is too full to enroll a student, a swap can still be declined and a token replaced.
 
 ## Other rules
 - Staff can change or remove a suite only while it's vacant.

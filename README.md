@@ -86,5 +86,4 @@ The proofs below are about the functions that the handlers call, and about calls
 - That a swap, or a group's list of invitations, is shown only to its own students, and that only they can decline the swap.
 - The other ways that invitations and swaps end, and the limits, including that an ended invitation frees its place, and that long replies aren't kept for retries.
 - What survives crashes, a full disk and overlapping requests. test/largest.stet runs the largest lottery and the largest swap through the built server.
-
-A swap can still be declined, and a token replaced, when memory is too full to enroll a student. That has only been tried by hand.
+- That a swap can still be declined, and a token replaced, when memory is too full to enroll a student (test/full_memory.stet).

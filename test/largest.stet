@@ -1,83 +1,18 @@
 // Runs the largest lottery and the largest swap that the limits allow through the built server.
-//
-// It starts in an empty folder, with the server's path in PROGRAM and its address in URL.
 import exec
 import json { Json }
-import settings
 import tasks
-import time
 import web
+import ./driver {
+  client, enroll, Group, Lottery, Made, Move, post, put, set_schedule, staff_token, start, stop,
+  student_id, suite_id, Swap,
+}
 
 const students = 50_000
 const beds = 50
 const movers = 2 * beds
 
-const staff_token = "staff-token-0123456789"
-
-data Enrolled is Json { token: Text }
-data Made is Json { id: Text }
-data Lottery is Json { turns: Int }
-data Group is Json { suite: Text }
-data Swap is Json { status: Text }
 data Swaps is Json { items: List<Swap>, next: Text? }
-data Move is Json { student: Text, from: Text, to: Text }
-
-fn start(folder: Str) -> exec.Child {
-  program = settings.program("PROGRAM") else panic("PROGRAM isn't set")
-  options = exec.Start {
-    output: :pipe,
-    error: :discard,
-    env: [
-      exec.Variable { name: "DATA", value: folder },
-      exec.Variable { name: "STAFF_TOKENS", value: "sam:{staff_token}" },
-      exec.Variable { name: "COORDINATOR_TOKENS", value: "cleo:coordinator-token-0123456789" },
-    ],
-    overrides: exec.any_environment(),
-  }
-
-  :started(server) = exec.start(program, options) else panic("the server didn't start")
-  if Exec.stream(server, :output)?.next() is none { panic("the server didn't start") }
-  server
-}
-
-fn client(token: Str) -> web.Client {
-  url = settings.url("URL") else panic("URL isn't set")
-  web.Client { site: web.site(url), auth: web.bearer_from_secret(copy token, url) }
-}
-
-fn put(path: Url, body: Str) {
-  _ = client(staff_token)
-    .request(path, web.Request { method: "PUT", body: :bytes("application/json", body) })
-}
-
-// Ids are as long as they may be.
-fn student_id(number: Int) -> Text { number.zero_pad(64) }
-fn suite_id(number: Int) -> Text { "{number}".pad_start(64, 's') }
-
-fn set_schedule(picking_opens: Moment, turns: Int) {
-  put(
-    "/schedule",
-    json.object()
-      .put("groups_due", time.format(picking_opens - 1h))
-      .put("picking_opens", time.format(picking_opens))
-      .put("turn_seconds", 1)
-      .put("swaps_open", time.format(picking_opens + Duration.from_seconds(turns)))
-      .put("closes", time.format(picking_opens + 24h))
-      .put("accessible_cutoff", time.format(picking_opens))
-      .finish(),
-  )
-}
-
-fn enroll(number: Int) -> Text {
-  body = json.object().put("id", student_id(number)).put("name", "n".repeat(200)).finish()
-  client(staff_token).post_json<Enrolled>("/students", body).token
-}
-
-fn post<T: Json + Owned>(token: Str, path: Url) -> T { client(token).post_json<T>(path, "\{}") }
-
-fn stop(take server: exec.Child) {
-  if exec.stop(server, :term, 10s) is not :exited(0) { panic("the server didn't stop cleanly") }
-}
 
 // Every student is in a group of their own.
 fn largest_lottery() {

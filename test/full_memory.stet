@@ -1,0 +1,58 @@
+// Fills the built server's memory with students, which a scene can't do, and makes the changes that
+// have to work even then.
+import exec
+import json
+import tasks
+import web
+import ./driver {
+  client, expect_status, house_alone, open_swaps, propose_ring, staff_token, start, stop,
+  student_id,
+}
+
+const fillers = 16
+
+data Refused { key: Text }
+
+// Enrolls students from this number on, until one is refused. Returns that one's number.
+fn enroll_until_full(first: Int) -> Int {
+  var number = first
+  loop {
+    body = json.object().put("id", student_id(number)).put("name", "n".repeat(200)).finish()
+    request = web.Request { method: "POST", body: :bytes("application/json", body) }
+    status = client(staff_token).send("/students", request).status()
+    if status == 507 { return number }
+    if status != 201 { panic("an enrollment got neither 201 nor 507") }
+    number += 1
+  }
+}
+
+// The key is stored, so the write needs room even if its own row doesn't grow.
+fn post_with_key(token: Str, path: Url, key: Str) {
+  request = web.Request { method: "POST", headers: [("idempotency-key", key)] }
+  if client(token).send(path, request).status() != 200 { fail Refused { key } }
+}
+
+fn main() {
+  server = start("data", [exec.Variable { name: "STET_MEMORY", value: "32M" }])
+  _ = open_swaps()
+  (ann, bo) = (house_alone(0), house_alone(1))
+  swap = propose_ring(ann, 0, 2)
+  _ = tasks.map_index(fillers, i => enroll_until_full((i + 1) * 100_000))
+
+  // Memory is topped up before each write, in case some has come free.
+  var next = enroll_until_full(2)
+  post_with_key(bo, "/swaps/{swap}/decline", "decline")
+  expect_status(ann, swap, "declined")
+
+  next = enroll_until_full(next)
+  post_with_key(bo, "/me/token", "own-token")
+  next = enroll_until_full(next)
+  post_with_key(staff_token, "/students/{student_id(0)}/token", "reissued-token")
+  for token in [ann, bo] {
+    if client(token).send("/me", web.Request {}).status() != 401 {
+      panic("an old token still works")
+    }
+  }
+
+  stop(server)
+}
