@@ -22,6 +22,7 @@ pub fn view(state: State) -> Schedule { error.found(state.schedule) }
 fn set(staff: Staff, request: Request, new: Schedule) -> Response {
   database.write(request, staff.caller, (state, tx) => {
     access.check_role(tx, :staff)
+    tx.allow_when_full()  // Staff can extend `closes` even if expired swaps have filled memory.
     if state.turns is some(turns) {
       current = state.schedule else panic("the lottery isn't drawn without a schedule")
       if not is_fair_change(current, new, tx.now) {

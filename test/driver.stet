@@ -1,5 +1,6 @@
 // What the scripts share. Each starts in an empty folder, with the built server's path in PROGRAM
 // and its address in URL.
+import codec
 import exec
 import json { Json }
 import settings
@@ -39,9 +40,14 @@ pub fn client(token: Str) -> web.Client {
   web.Client { site: web.site(url), auth: web.bearer_from_secret(copy token, url) }
 }
 
+// Each has a fresh key, as a careful client's would.
 pub fn put(path: Url, body: Str) {
-  _ = client(staff_token)
-    .request(path, web.Request { method: "PUT", body: :bytes("application/json", body) })
+  key = codec.hex(Random.bytes(16))
+  _ = client(staff_token).request(path, web.Request {
+    method: "PUT",
+    headers: [("idempotency-key", key)],
+    body: :bytes("application/json", body),
+  })
 }
 
 // Ids are as long as they may be.

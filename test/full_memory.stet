@@ -5,8 +5,8 @@ import json
 import tasks
 import web
 import ./driver {
-  client, expect_status, house_alone, open_swaps, propose_ring, staff_token, start, stop,
-  student_id,
+  client, expect_status, house_alone, open_swaps, propose_ring, set_schedule, staff_token, start,
+  stop, student_id,
 }
 
 const fillers = 16
@@ -34,13 +34,13 @@ fn post_with_key(token: Str, path: Url, key: Str) {
 
 fn main() {
   server = start("data", [exec.Variable { name: "STET_MEMORY", value: "32M" }])
-  _ = open_swaps()
-  (ann, bo) = (house_alone(0), house_alone(1))
-  swap = propose_ring(ann, 0, 2)
+  picking_opens = open_swaps()
+  (ann, bo, cy) = (house_alone(0), house_alone(1), house_alone(2))
+  (swap, unanswered) = (propose_ring(ann, 0, 2), propose_ring(bo, 1, 2))
   _ = tasks.map_index(fillers, i => enroll_until_full((i + 1) * 100_000))
 
   // Memory is topped up before each write, in case some has come free.
-  var next = enroll_until_full(2)
+  var next = enroll_until_full(3)
   post_with_key(bo, "/swaps/{swap}/decline", "decline")
   expect_status(ann, swap, "declined")
 
@@ -54,5 +54,13 @@ fn main() {
     }
   }
 
+  // The last swap expires, and staff then extend `closes`.
+  next = enroll_until_full(next)
+  set_schedule(picking_opens, 1, closes_after: Clock.now() + 2s - picking_opens)
+  _ = tasks.sleep(2s)
+  expect_status(cy, unanswered, "expired")
+  _ = enroll_until_full(next)
+  set_schedule(picking_opens, 1)
+  expect_status(cy, unanswered, "expired")
   stop(server)
 }
