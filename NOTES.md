@@ -1,13 +1,7 @@
 # Notes
 
 ## Open questions about the spec
-- **Whose consent does a swap need?** "Everyone's" is taken to mean everyone who moves. Suitemates who stay aren't asked.
-- **Does a student agree to a suite, or to the people in it?** To the suite. Their consent stands if its residents change before the swap is done, so they can end up with people they didn't expect. The alternative is to supersede the swap, which would tell them that someone there has moved.
-- **How private can an approval be?** Only the coordinator can read one. Even its student can't, since staff hand out students' tokens and could use one to look. But the rule itself tells something: whoever knows who took an accessible suite before the cutoff knows that one of them is approved, and a pick or a swap that's refused for this reason shows that none of them is. So if an accessible suite's only approved resident tries to swap out, the refusal points to them, and the others in that swap can work that out.
-- **Should vacancies show at once?** They do, so that groups can pick. Someone who knows when a group picked can watch `GET /suites` and work out where it lives. A student whom a late group has invited does know, since the invitation ends at that moment. If the suite is accessible, they also learn that a member is approved. The alternative is to update the list only now and then, so more picks would be refused.
-- **Where do students' tokens come from?** Staff issue them, so staff are trusted not to act as a student. A student can replace theirs with one that staff haven't seen, but staff can replace it again. With it they could agree in the student's name, or try to pick an accessible suite and so learn whether the student is approved. The alternative is to sign students in through the college's own accounts.
-- **Who sleeps in which bed?** The service gives each student a place in a suite, and its residents share out the rooms. Giving out the accessible room by name would show who is approved.
-- **What happens the next spring?** One data folder holds one draw. The next draw starts with a new folder.
+None.
 
 ## Rules that must always hold
 1. I'm never put in a group unless I agreed to it.
@@ -18,13 +12,24 @@
 6. Only the coordinator can give, withdraw or read an approval.
 7. The lottery is drawn once, every order is equally likely, and my group's number never changes.
 8. A group with a number gains no members except by a swap, and its turn doesn't move once picking has opened.
-9. No reply tells another student where I live, unless they're in my group or I've agreed to a swap with them. The open questions say what they can work out from several.
+9. No reply tells another student where I live, unless they're in my group or I've agreed to a swap with them. What they can work out from several is under "Settled by the owner".
 10. Only staff and I can replace my token.
 11. Once I've been shown that a swap has expired, it never moves anyone.
 12. Between `groups_due` and the draw, nobody starts or joins a group.
 13. When memory is too full to enroll a student, a swap can still be declined and a token replaced.
 
 ## Other rules
+
+### Settled by the owner
+- **A swap needs the consent of everyone who moves.** Suitemates who stay aren't asked.
+- **A student agrees to a suite, and not to its residents.** Their consent stands if those change before the swap is done, so they can end up with people they didn't expect.
+- **Only the coordinator can read an approval, but the rule itself tells something.** Even its student can't read it, since staff could use the student's token to look. Whoever knows who took an accessible suite before the cutoff knows that one of them is approved, and a pick or a swap that's refused for this reason shows that none of them is. So if an accessible suite's only approved resident tries to swap out, the refusal points to them, and the others in that swap can work that out.
+- **Vacancies show at once.** Someone who knows when a group picked can watch `GET /suites` and work out where it lives. A student whom a late group has invited does know, since the invitation ends at that moment. If the suite is accessible, they also learn that a member is approved.
+- **Staff are trusted with students' tokens.** A student can replace theirs with one that staff haven't seen, but staff can replace it again. With it they could agree in the student's name, or try to pick an accessible suite and so learn whether the student is approved.
+- **A student gets a place in a suite, and not a bed by name.** Its residents share out the rooms, since giving out the accessible one would show who is approved.
+- **One data folder holds one draw.** The next spring's starts with a new folder.
+
+### The rest
 - Staff can change or remove a suite only while it's vacant.
 - A schedule's times go in the order `groups_due`, `picking_opens`, `swaps_open`, `closes`, and the cutoff may be at any time. Every turn has to end by `swaps_open`.
 - After the draw, `picking_opens` and `turn_seconds` can change only while the old and the new `picking_opens` are both still to come. The other times can still change.
@@ -37,7 +42,7 @@
 - In a swap, everyone changes suite, and as many enter each suite as leave it. Nobody can swap into a vacant suite.
 - When a student moves, each other open swap that they had agreed to is `superseded`.
 - A swap that's still open when `closes` comes, or when staff set it to a time that has passed, is `expired` for good. Agreeing to it or declining it gets 409 `swap_ended`, and it's never superseded. It counts toward its proposer's 100 proposals, but toward nobody's 10 open swaps, and the same trade may be proposed afresh.
-- Extending `closes` before it comes leaves swaps open. Staff can extend it however many have expired.
+- Extending `closes` before it comes leaves swaps open. Staff can extend it however many have expired, and can change the schedule when memory is full.
 - No reply says that a swap has expired until that's saved. So just after `closes`, a request about swaps may wait a moment, and it gets a 5xx if the disk can't save anything.
 - A student's swaps are listed newest first.
 - If the last consent is refused because of an accessible suite, it isn't saved. The swap stays open, and that student can agree again later.

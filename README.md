@@ -1,6 +1,6 @@
 # Group Room Draw
 
-An HTTP service for a college housing lottery. Students form groups by consent, pick suites in turn, and trade places by all-or-nothing swaps. SPEC.md has the brief, and NOTES.md the rules and open questions.
+An HTTP service for a college housing lottery. Students form groups by consent, pick suites in turn, and trade places by all-or-nothing swaps. SPEC.md has the brief, and NOTES.md the rules and what the owner has settled.
 
 ## Running it
 
@@ -16,10 +16,10 @@ Each setting is a list of `name:token` pairs with commas between. Use long rando
 
 ## How a draw goes
 1. **Staff** enroll the students, enter the suites and set the schedule. **The coordinator** approves students who need an accessible room.
-2. **Students form groups.** Someone who wants to live alone starts a group of one. Any member may invite, or pick, for the group. An invitation ends after 72 hours, or when its sender leaves, or when the group gets a number or a suite.
+2. **Students form groups.** Someone who wants to live alone starts a group of one. Any member may invite, or pick, for the group. An invitation ends after 72 hours, or when its sender leaves, or when the group gets a number or a suite. From `groups_due` until the draw, nobody can start or join a group.
 3. **Staff draw the lottery,** once, between `groups_due` and `picking_opens`. Each group gets a number, whatever its size, and every order is equally likely. It can then lose members but not gain any.
 4. **Groups pick.** Number 1's turn starts at `picking_opens`, and another starts every `turn_seconds`. A group that misses its turn can pick at any time until `closes`, but later groups don't wait for it. Students who are left over, or whose group fits no suite, can form new groups, which may all pick once the last turn is over.
-5. **Students swap,** from `swaps_open` until `closes`. A proposal says who moves from where to where, and counts as its proposer's consent. Everyone moves when the last of them agrees, and becomes a member of the group in their new suite. Until then, any of them can decline it.
+5. **Students swap,** from `swaps_open` until `closes`. A proposal says who moves from where to where, and counts as its proposer's consent. Everyone moves when the last of them agrees, and becomes a member of the group in their new suite. Until then, any of them can decline it. A swap that's still open at `closes` has expired for good, even if staff then extend `closes`.
 
 Until `accessible_cutoff`, a pick or a swap is refused if it would give an accessible suite to a group with no approved member.
 
@@ -54,6 +54,7 @@ Each caller, of any role, may use 10,000 keys in a day. A write with a further k
 ## What's proved
 These are proved of every change that any route saves (src/rules.stet), taking the store library's word for how its tables work. Each is also checked before a change is saved.
 - A student joins or leaves a group only by their own request, or by a swap that they agreed to. Joining an existing group any other way takes an invitation that hasn't expired, which only a member can send, and which is for 72 hours.
+- From `groups_due` until the draw, no group is started, and nobody joins one. The proof leaves out joining by a swap, since nobody has a suite to swap yet.
 - The lottery is drawn between `groups_due` and `picking_opens`, and numbers all of the groups from 1, with no gaps or ties.
 - A group's number doesn't change after the draw, and there's no second draw. A group lasts until it's empty, and one with a number gains members only by a swap.
 - After the draw, turns move only while the old and the new `picking_opens` are both to come, and every turn ends by `swaps_open`.
@@ -61,6 +62,7 @@ These are proved of every change that any route saves (src/rules.stet), taking t
 - Before the cutoff, each accessible suite that's picked, or that a swap touches, has an approved resident afterward.
 - Only you can add your consent to a swap, its moves never change, and it never changes again once it's done, declined or superseded.
 - A swap is marked done only in the swap period, with every mover's consent, and with each of them moved as it says. Nothing else moves anyone into or out of a suite that's taken.
+- A swap can't change while `closes` has passed, or once its expiry is saved, so it then moves nobody. A saved expiry is never undone. Any change of the schedule saves it if the old or the new `closes` has come, and nothing saves it sooner.
 - Only the coordinator changes approvals. Only staff change the suites and the schedule, draw the lottery, enroll a student, or replace someone else's token.
 
 Nobody can have two beds, because the data holds one group for each student, and one suite for each group.
@@ -70,6 +72,8 @@ The proofs below are about the functions that the handlers call, and about calls
 **The lottery is even** (src/lottery.stet), if the system's random numbers are. The groups' numbers depend only on how many groups there are and on one set of rolls, and no two sets of rolls give the same order. That there are as many sets as orders is left to arithmetic.
 
 **Picks and consents take effect** (src/picks.stet, src/swaps.stet). A pick is accepted exactly when it meets the rules above, and gets the suite that it asked for. A consent is accepted exactly when the swap is open and in its period, the student lives where it says, and they stay within their limit of 10 open swaps. The one exception is `suite_reserved`, below. A consent that's accepted is saved, and carries out the swap exactly when it's the last.
+
+**A swap's status is given as `expired` exactly when its expiry is in the data** (src/swaps.stet), whatever the clock says.
 
 **Privacy** (src/privacy.stet), for one reply at a time, and leaving aside how long it takes. NOTES.md says what can still be worked out.
 - No GET's reply or refusal depends on who is approved, but for the coordinator's `GET /approvals`.
@@ -84,6 +88,7 @@ The proofs below are about the functions that the handlers call, and about calls
 - That a student's request means what it says. The rules show that only your own request adds you to a group or gives your consent, but not that it was an accept or an agree, and not a decline.
 - The rest of privacy: that no other write shows an approval, that a swap saves no trace of one, that no write tells a student where another lives, and that no reply says which suite another group has. Five scenes each run with two different secrets, and outsiders have to get the same bytes from every route.
 - That a swap, or a group's list of invitations, is shown only to its own students, and that only they can decline the swap.
-- The other ways that invitations and swaps end, and the limits, including that an ended invitation frees its place, and that long replies aren't kept for retries.
-- What survives crashes, a full disk and overlapping requests. test/largest.stet runs the largest lottery and the largest swap through the built server.
-- That a swap can still be declined, and a token replaced, when memory is too full to enroll a student (test/full_memory.stet).
+- That an expiry is saved when `closes` comes (src/expiry.stet), and that reads and `swap_ended` refusals wait for it. The scenes include a slow disk, a power failure and a clock that's set back.
+- The other ways that invitations and swaps end, and the limits, including that an ended invitation frees its place, that an expired swap doesn't count as open, that long replies aren't kept for retries, and that a caller has 10,000 keys.
+- What survives crashes, a full disk and overlapping requests. test/largest.stet runs the largest lottery and the largest swap through the built server, and test/many_expired.stet extends `closes` after 100 MB of swaps have expired.
+- That a swap can still be declined, a token replaced and `closes` extended, when memory is too full to enroll a student (test/full_memory.stet).
