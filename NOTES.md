@@ -17,8 +17,26 @@ None.
 11. Once I've been shown that a swap has expired, it never moves anyone.
 12. Between `groups_due` and the draw, nobody starts or joins a group.
 13. When memory is too full to enroll a student, a swap can still be declined and a token replaced.
+14. My group gets a suite only by a member's pick, or from a list that someone set while they were a member.
+15. Our list gets us its best suite that we could have picked when our turn started, however requests overlap and whether or not the server was up.
+16. Nobody outside my group can read or change our list.
 
 ## Other rules
+
+### What someone can work out from a list's result
+A list gives no reason for passing over a suite, but sizes and vacancies are public, so the reason can often be worked out.
+- **Members** learn what a pick by hand would tell them. If the list wins an accessible suite before the cutoff, one of them was approved. If it passes over one that was vacant and the right size, none of them was. In a group of one that's about one person, and in a pair, someone who knows that they aren't approved learns about the other. Any member can arrange this, without asking the rest.
+- **Someone who joins later, even by a swap,** can read the list and who set it. So they can work out the same about those who were members at the turn, including the student whose place they took.
+- **Someone who has left** may remember the list and the turn. By watching `GET /suites` they can work out where the group lives, and the same about approvals.
+- **Anyone who knows a group's number** knows the moment that its list runs, and can see which suite is taken then. If that's accessible and the cutoff is to come, a member is approved.
+- **Staff** see the status and the suite, but not the list. `unmet` doesn't tell them what was asked for, or why it was passed over. With a student's token they could read or change the list, as they could pick.
+
+### Lists
+- A list that has run, or whose group has a suite, can't be replaced or cleared even if the clock is set back: that gets 409 `turn_started`.
+- A list that names something that can't be an id gets 400, as a pick does.
+- A list names suites by id, so one that staff remove and enter again counts as it is at the turn. A list ends when its group's last member leaves.
+- While a list is due and its result isn't saved, requests about suites, groups, lists and invitations wait. So do changes to approvals and the schedule, and proposing or agreeing to a swap. They get a 5xx if the disk can't save anything. Other requests, such as replacing a token or declining a swap, don't wait.
+- Reads show only what's saved. A list that's sent just before the turn counts, and no write gets ahead of it, but until it's saved and its sender is answered, reads show things as they were without it.
 
 ### Settled by the owner
 - **A swap needs the consent of everyone who moves.** Suitemates who stay aren't asked.
