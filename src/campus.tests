@@ -97,6 +97,12 @@ pub fn choose(member: TestClient, suite: Str) -> Reply {
   member.post("/group/pick", json.object().put("suite", suite).finish())
 }
 
+// Sends a list whose suites have spaces between them.
+pub fn wish(member: TestClient, suites: Str, or_any: Bool = false) -> Reply {
+  body = json.object().put("suites", suites.words().map(id => copy id)).put("or_any", or_any)
+  member.put("/group/wishes", body.finish())
+}
+
 // Runs the draw so that each list of students gets the suite beside it, and goes on to when swaps
 // open. A suite named "ramp" is accessible, and its first student is approved.
 pub fn move_in(homes: [(Str, List<TestClient>)]) {

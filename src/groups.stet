@@ -1,5 +1,6 @@
 // Students form groups. A group has no leader, so any member may act for it.
 import error
+import format
 import json { Json }
 import server/http { Created, Reply, Request, Response }
 import server/verbs { Verbs }
@@ -63,12 +64,17 @@ pub fn view(state: State, id: Str) -> GroupView {
   }
 }
 
-fn list(_: Staff, request: Request, wanted: Wanted) -> Listing<GroupView> {
+// Staff see a list's status, and nothing else of it.
+pub data StaffView is Json { group: format.Flat<GroupView>, wishes: Text }
+
+fn list(_: Staff, request: Request, wanted: Wanted) -> Listing<StaffView> {
   database.read(request, state => page(state, wanted))
 }
 
-pub fn page(state: State, wanted: Wanted) -> Listing<GroupView> {
-  listing(state.groups.all().page(wanted.from, wanted.limit, (id, _) => view(state, id)))
+pub fn page(state: State, wanted: Wanted) -> Listing<StaffView> {
+  listing(state.groups.all().page(wanted.from, wanted.limit, (id, group) => {
+    StaffView { group: format.Flat(view(state, id)), wishes: group.list_status() }
+  }))
 }
 
 fn show_own(student: Student, request: Request) -> GroupView {
@@ -100,7 +106,11 @@ fn leave_own(student: Student, request: Request) -> Response {
 
     state.memberships.remove(tx.user_id)
     state.remove_invitations(id, invitation => invitation.invited_by == tx.user_id)
-    if state.size_of(id) == 0 { state.groups.remove(id) }
+    if state.size_of(id) == 0 {
+      state.groups.remove(id)
+      state.wish_lists.remove(id)
+    }
+
     http.empty(204)
   })
 }

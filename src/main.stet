@@ -18,6 +18,7 @@ import ./state { database }
 import ./students
 import ./suites
 import ./swaps
+import ./wishes
 
 fn add_routes(edit router: http.Router<Text>) {
   suites.add_routes(edit router)
@@ -28,6 +29,7 @@ fn add_routes(edit router: http.Router<Text>) {
   lottery.add_routes(edit router)
   approvals.add_routes(edit router)
   picks.add_routes(edit router)
+  wishes.add_routes(edit router)
   swaps.add_routes(edit router)
   router.health("/healthz", () => true)
 }

@@ -29,6 +29,8 @@ const routes: [(Str, List<Role>)] = [
   ("GET /group", [:student]),
   ("DELETE /group", [:student]),
   ("POST /group/pick", [:student]),
+  ("GET /group/wishes", [:student]),
+  ("PUT /group/wishes", [:student]),
   ("POST /group/invitations", [:student]),
   ("GET /group/invitations", [:student]),
   ("DELETE /group/invitations/:invitee", [:student]),

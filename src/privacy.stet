@@ -12,6 +12,7 @@ import ./state { State }
 import ./students
 import ./suites
 import ./swaps
+import ./wishes
 
 // Every GET that reads the stored data, but for the coordinator's GET /approvals.
 pub type Get =
@@ -22,6 +23,7 @@ pub type Get =
   | groups(Wanted)
   | me
   | own_group
+  | own_list
   | sent_invitations(Wanted)
   | received_invitations(Wanted)
   | swaps(Wanted)
@@ -38,6 +40,7 @@ fn reply_to(state: State, caller: Str, get: Get, now: Moment) -> Response {
     :groups(wanted) => http.json_of(200, groups.page(state, wanted))
     :me => http.json_of(200, students.view(state, caller))
     :own_group => http.json_of(200, groups.own_view(state, caller))
+    :own_list => http.json_of(200, wishes.own_view(state, caller))
     :sent_invitations(wanted) =>
       http.json_of(200, invitations.sent_page(state, caller, wanted, now))
     :received_invitations(wanted) =>

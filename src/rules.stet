@@ -14,6 +14,7 @@ pub State is saved_state.Stored {
       groups: _,
       memberships: _,
       invitations: _,
+      wish_lists: _,
       swaps: _,
       swap_round: _,
       approvals: _,
@@ -66,6 +67,12 @@ pub State is saved_state.Stored {
 
     in_time = tx.keeps_rule("every turn ends by swaps_open", turns_fit(before, after))
     proved require in_time
+
+    own_list = tx.keeps_rule(
+      "only a member changes a group's list, and before its turn",
+      lists_are_from_members(before, after, tx.user_id, tx.now),
+    )
+    proved require own_list
 
     in_turn = tx.keeps_rule(
       "a group picks for itself, in its turn",
@@ -261,14 +268,32 @@ fn turns_fit(before: State, after: State) -> Bool {
     and it.picking_opens + Duration.from_seconds(it.turn_seconds) * turns <= it.swaps_open
 }
 
+fn start_of_turn(state: State, group: Str) -> Moment? {
+  (turns, schedule) = (try state.turns, try state.schedule)
+  turns_ahead = (state.groups.get(group)?.number else turns + 1) - 1
+  schedule.picking_opens + Duration.from_seconds(schedule.turn_seconds) * turns_ahead
+}
+
+fn turn_has_come(state: State, group: Str, now: Moment) -> Bool {
+  start_of_turn(state, group) is some(starts) and starts <= now
+}
+
+fn lists_are_from_members(before: State, after: State, caller: Str, now: Moment) -> Bool {
+  after.wish_lists.all_changes(before.wish_lists, (group, _, new) => {
+    if before.memberships.get(caller)?.group != group { return false }
+    if not after.groups.has(group) { return new is none }
+    before.groups.get(group)?.list is none | some(:waiting)
+      and not turn_has_come(before, group, now)
+      and (new is none or new?.set_by == caller)
+  })
+}
+
 fn picks_are_in_turn(before: State, after: State, caller: Str, now: Moment) -> Bool {
   after.groups.all_changes(before.groups, (id, old_group, new_group) => {
     if new_group?.suite == old_group?.suite { return true }
-    turns = before.turns else return false
-    schedule = before.schedule else return false
-    turns_ahead = (old_group?.number else turns + 1) - 1
-    starts = schedule.picking_opens + Duration.from_seconds(schedule.turn_seconds) * turns_ahead
-    before.memberships.get(caller)?.group == id and starts <= now < schedule.closes
+    before.memberships.get(caller)?.group == id
+      and turn_has_come(before, id, now)
+      and not has_closed(before, now)
   })
 }
 

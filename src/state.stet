@@ -30,9 +30,19 @@ pub type Beds = Int where 1 <= it <= max_beds
 // `accessible` means that at least one of its rooms is.
 pub data Suite { name: Name, beds: Beds, accessible: Bool }
 
+pub type Wishes = List<Id>
+  where it.size <= 50 and Set.of(it).size == it.size, "must be up to 50 different suites"
+
+// Its key is the group. It's kept apart from the Group, since the draw rewrites all of those in one
+// change.
+pub data WishList { suites: Wishes, or_any: Bool, set_by: Text }
+
+pub type ListStatus = waiting | granted | unmet
+
 // `number` is its place in the lottery, from 1. A group that's formed after the draw has none.
 // A student's bed is their place in a group that has a suite, so they can't have two.
-pub data Group { number: Int? = none, suite: Text? = none }
+// `list` is none unless it has a WishList.
+pub data Group { number: Int? = none, suite: Text? = none, list: ListStatus? = none }
 pub data GroupIndexes { number: store.Index<Int>, suite: store.Index<Text> }
 
 pub GroupIndexes is store.Indexes<Text, Group> {
@@ -44,6 +54,10 @@ pub GroupIndexes is store.Indexes<Text, Group> {
 
 // If one with a number did, students could draw a number each, and then all join the best.
 pub fn Group.takes_members(self) -> Bool { @number is none and @suite is none }
+
+pub fn Group.list_status(self) -> Text {
+  if @list is some(status) { status.name } else { "none" }
+}
 
 // A student has at most one of these, since they're its key. `by_swap` is the swap that brought
 // them to this group, if one did.
@@ -101,6 +115,7 @@ pub type State {
   pub memberships: store.Table<Text, Membership, store.InMemory, MembershipIndexes> = store.Table(),
   pub invitations: store.Table<(Text, Text), Invitation, store.InMemory, InvitationIndexes> =
     store.Table(),
+  pub wish_lists: store.Table<Text, WishList> = store.Table(),
   pub swaps: store.Table<Text, Swap, store.InMemory, SwapIndexes> = store.Table(),
   // Moving on to the next expires every open swap, however many there are.
   pub swap_round: Int = 0,

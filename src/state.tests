@@ -244,6 +244,29 @@ test "every turn ends by swaps_open" {
   }
 }
 
+fn State.leave_list(edit self, group: Str, set_by: Str, take suites: Wishes, or_any: Bool = false) {
+  @wish_lists.put(group, WishList { suites, or_any, set_by })
+  expect @groups.update(group, it => { it.list = :waiting })
+}
+
+test "only a member changes a group's list, and before its turn" {
+  rule = "only a member changes a group's list, and before its turn"
+  for (caller, set_by, now, expected) in [
+    ("cy", "cy", 109, ""),
+    ("cy", "cy", 110, rule),
+    ("cy", "bo", 109, rule),
+    ("bo", "bo", 109, rule),
+    ("staff:sam", "staff:sam", 109, rule),
+  ] {
+    expect broken_rule(drawn(), caller, state => state.leave_list("solo", set_by, ["single"]), now)
+      == expected
+  }
+
+  var listed = drawn()
+  listed.leave_list("solo", "cy", ["single"])
+  expect broken_rule(listed, "bo", state => state.wish_lists.remove("solo")) == rule
+}
+
 fn State.house(edit self, group: Str, suite: Text?) {
   expect @groups.update(group, it => { it.suite = suite })
 }
