@@ -8,6 +8,6 @@ limits src/main.stet
   may edit ($DATA or data) including $MORE_DATA
   // Only the coordinator's routes can see or change who is approved.
   only src/approvals may use src/state.State.all_approvals, src/state.State.set_approval
-  only src/picks, src/swaps may use src/state.State.may_live_in
+  only src/picks, src/swaps, src/turns may use src/state.State.may_live_in
   // So that the rules are proved of every route.
   nobody may use saved_state.Tx.skip_proof

@@ -7,6 +7,7 @@ import server/verbs { Verbs }
 import ./access { Staff, Student }
 import ./paging { Listing, listing, Wanted }
 import ./state { database, Group, Membership, State }
+import ./turns
 
 pub fn add_routes(edit router: http.Router<Text>) {
   router.read("GET /groups", list)
@@ -68,7 +69,7 @@ pub fn view(state: State, id: Str) -> GroupView {
 pub data StaffView is Json { group: format.Flat<GroupView>, wishes: Text }
 
 fn list(_: Staff, request: Request, wanted: Wanted) -> Listing<StaffView> {
-  database.read(request, state => page(state, wanted))
+  turns.read(request, state => page(state, wanted))
 }
 
 pub fn page(state: State, wanted: Wanted) -> Listing<StaffView> {
@@ -78,7 +79,7 @@ pub fn page(state: State, wanted: Wanted) -> Listing<StaffView> {
 }
 
 fn show_own(student: Student, request: Request) -> GroupView {
-  database.read(request, state => own_view(state, student.caller.id))
+  turns.read(request, state => own_view(state, student.caller.id))
 }
 
 pub fn own_view(state: State, student: Str) -> GroupView { view(state, group_of(state, student).0) }

@@ -7,6 +7,7 @@ import ./access { Student }
 import ./groups { group_of, MemberView }
 import ./paging { Listing, listing, Wanted }
 import ./state { database, Group, Id, Invitation, max_beds, Membership, State }
+import ./turns
 
 pub fn add_routes(edit router: http.Router<Text>) {
   router.write("POST /group/invitations", invite)
@@ -67,7 +68,7 @@ fn invite(student: Student, request: Request, new: NewInvitation) -> Response {
 
 fn list_sent(student: Student, request: Request, wanted: Wanted) -> Listing<Sent> {
   now = Clock.now()
-  database.read(request, state => sent_page(state, student.caller.id, wanted, now))
+  turns.read(request, state => sent_page(state, student.caller.id, wanted, now))
 }
 
 pub fn sent_page(state: State, student: Str, wanted: Wanted, now: Moment) -> Listing<Sent> {
@@ -80,7 +81,7 @@ pub fn sent_page(state: State, student: Str, wanted: Wanted, now: Moment) -> Lis
 
 fn list_received(student: Student, request: Request, wanted: Wanted) -> Listing<Received> {
   now = Clock.now()
-  database.read(request, state => received_page(state, student.caller.id, wanted, now))
+  turns.read(request, state => received_page(state, student.caller.id, wanted, now))
 }
 
 pub fn received_page(state: State, student: Str, wanted: Wanted, now: Moment) -> Listing<Received> {

@@ -80,6 +80,12 @@ pub State is saved_state.Stored {
     )
     proved require in_turn
 
+    run_once = tx.keeps_rule(
+      "a list waits for its turn, and is then granted or unmet for good",
+      lists_run_once(before, after, tx.now),
+    )
+    proved require run_once
+
     exact = tx.keeps_rule(
       "a group takes one vacant suite that it fills exactly",
       picks_fit(before, after),
@@ -291,9 +297,37 @@ fn lists_are_from_members(before: State, after: State, caller: Str, now: Moment)
 fn picks_are_in_turn(before: State, after: State, caller: Str, now: Moment) -> Bool {
   after.groups.all_changes(before.groups, (id, old_group, new_group) => {
     if new_group?.suite == old_group?.suite { return true }
-    before.memberships.get(caller)?.group == id
-      and turn_has_come(before, id, now)
-      and not has_closed(before, now)
+    if not turn_has_come(before, id, now) { return false }
+    if old_group?.list == :waiting { return is_won_by_list(before, after, id) }
+    before.memberships.get(caller)?.group == id and not has_closed(before, now)
+  })
+}
+
+// A list is judged as of its turn's start, however late it runs.
+fn is_won_by_list(before: State, after: State, group: Str) -> Bool {
+  list = before.wish_lists.get(group) else return false
+  suite = after.groups.get(group)?.suite else return false
+  starts = start_of_turn(before, group) else return false
+  is_released = before.schedule is some(it) and starts >= it.accessible_cutoff
+  is_wanted = list.suites.any(id => id == suite)
+    or (list.or_any and before.suites.get(suite)?.accessible == false)
+  after.groups.get(group)?.list == :granted
+    and is_wanted
+    and (is_released or is_entitled(after, group))
+}
+
+fn lists_run_once(before: State, after: State, now: Moment) -> Bool {
+  after.groups.all_changes(before.groups, (id, old_group, new_group) => {
+    group = new_group else return true
+    if group.list == old_group?.list { return true }
+    if old_group?.list is some(:granted | :unmet) { return false }
+    match group.list {
+      none => not after.wish_lists.has(id)
+      some(:waiting) => after.wish_lists.has(id) and group.suite is none
+      some(outcome) => old_group?.list == :waiting
+        and turn_has_come(before, id, now)
+        and (outcome is :granted) == (group.suite is not none)
+    }
   })
 }
 

@@ -29,6 +29,13 @@ pub type Beds = Int where 1 <= it <= max_beds
 
 // `accessible` means that at least one of its rooms is.
 pub data Suite { name: Name, beds: Beds, accessible: Bool }
+pub data SuiteIndexes { ordinary: store.Index<Int> }  // those that aren't accessible, by their beds
+
+pub SuiteIndexes is store.Indexes<Text, Suite> {
+  fn add_keys(edit self, _id: Text, suite: Suite) {
+    if not suite.accessible { @ordinary.add(suite.beds) }
+  }
+}
 
 pub type Wishes = List<Id>
   where it.size <= 50 and Set.of(it).size == it.size, "must be up to 50 different suites"
@@ -43,14 +50,24 @@ pub type ListStatus = waiting | granted | unmet
 // A student's bed is their place in a group that has a suite, so they can't have two.
 // `list` is none unless it has a WishList.
 pub data Group { number: Int? = none, suite: Text? = none, list: ListStatus? = none }
-pub data GroupIndexes { number: store.Index<Int>, suite: store.Index<Text> }
+
+pub data GroupIndexes {
+  number: store.Index<Int>,
+  suite: store.Index<Text>,
+  waiting: store.Index<Int>,  // those whose list has yet to run, by their place
+}
 
 pub GroupIndexes is store.Indexes<Text, Group> {
   fn add_keys(edit self, _id: Text, group: Group) {
     if group.number is some(number) { @number.add_unique(number) }
     if group.suite is some(suite) { @suite.add_unique(suite) }
+    if group.list == :waiting { @waiting.add(group.place()) }
   }
 }
+
+// Late groups share the last place. They then go by id, which is the order that they were started
+// in.
+pub fn Group.place(self) -> Int { @number else Int.max_value() }
 
 // If one with a number did, students could draw a number each, and then all join the best.
 pub fn Group.takes_members(self) -> Bool { @number is none and @suite is none }
@@ -108,7 +125,7 @@ pub SwapIndexes is store.Indexes<Text, Swap> {
 
 pub type State {
   pub students: store.Table<Text, Enrollment, store.InMemory, EnrollmentIndexes> = store.Table(),
-  pub suites: store.Table<Text, Suite> = store.Table(),
+  pub suites: store.Table<Text, Suite, store.InMemory, SuiteIndexes> = store.Table(),
   pub schedule: Schedule? = none,
   pub turns: Size? = none,  // how many groups were in the lottery, once it has been drawn
   pub groups: store.Table<Text, Group, store.InMemory, GroupIndexes> = store.Table(),

@@ -283,6 +283,51 @@ test "a group picks for itself, in its turn" {
   }
 }
 
+fn State.settle(edit self, group: Str, status: ListStatus?, suite: Text? = none) {
+  expect @groups.update(group, it => { it = Group { ..it, suite, list: status } })
+}
+
+// Cy's list has yet to run.
+fn waiting_for(take suites: Wishes, or_any: Bool = false) -> State {
+  var state = drawn()
+  state.leave_list("solo", "cy", suites, or_any)
+  state
+}
+
+fn granting(before: State, suite: Text, now: Int) -> Text {
+  broken_rule(before, "", state => state.settle("solo", :granted, suite), now)
+}
+
+test "a list wins only what it asked for, and could have had when its turn started" {
+  rule = "a group picks for itself, in its turn"
+  for (now, expected) in [(109, rule), (110, ""), (400, "")] {
+    expect granting(waiting_for(["single"]), "single", now) == expected
+  }
+
+  expect granting(drawn(), "single", 110) == rule
+  expect granting(waiting_for(["ramp"]), "single", 110) == rule
+  expect granting(waiting_for(["ramp"]), "ramp", 300) == rule
+
+  var approved = waiting_for([], or_any: true)
+  approved.approve("cy")
+  expect granting(approved, "single", 110) == "" and granting(approved, "ramp", 110) == rule
+}
+
+test "a list waits for its turn, and is then granted or unmet for good" {
+  rule = "a list waits for its turn, and is then granted or unmet for good"
+  var before = waiting_for(["double"])
+  expect broken_rule(before, "", state => state.settle("solo", :unmet), 110) == ""
+  expect broken_rule(before, "", state => state.settle("solo", :unmet), 109) == rule
+  expect broken_rule(before, "", state => state.settle("solo", :granted), 110) == rule
+  expect broken_rule(before, "bo", state => state.settle("solo", none)) == rule
+  expect broken_rule(drawn(), "cy", state => state.settle("solo", :waiting)) == rule
+
+  before.settle("solo", :unmet)
+  expect broken_rule(before, "cy", state => state.settle("solo", :waiting)) == rule
+  expect broken_rule(before, "cy", state => state.settle("solo", :granted, "single"), 110) == rule
+  expect broken_rule(before, "cy", state => state.house("solo", "single"), 110) == ""
+}
+
 test "a group takes one vacant suite that it fills exactly" {
   rule = "a group takes one vacant suite that it fills exactly"
   expect broken_rule(drawn(), "cy", state => state.house("solo", "double"), 350) == rule

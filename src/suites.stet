@@ -6,6 +6,7 @@ import server/verbs { Verbs }
 import ./access { Staff }
 import ./paging { Listing, listing, Wanted }
 import ./state { Beds, database, Id, Name, State, Suite }
+import ./turns
 
 pub fn add_routes(edit router: http.Router<Text>) {
   router.read("GET /suites", list)
@@ -28,7 +29,7 @@ fn view(state: State, id: Str, suite: Suite) -> SuiteView {
 }
 
 fn list(_: SignedIn<Text>, request: Request, wanted: Wanted) -> Listing<SuiteView> {
-  database.read(request, state => page(state, wanted))
+  turns.read(request, state => page(state, wanted))
 }
 
 pub fn page(state: State, wanted: Wanted) -> Listing<SuiteView> {

@@ -1,4 +1,4 @@
-// A group leaves a ranked list of suites, which picks for it when its turn starts.
+// A group leaves a ranked list of suites, which picks for it when its turn starts (turns.stet).
 import error
 import json { Json }
 import server/http { Request, Response }
@@ -6,10 +6,12 @@ import server/verbs { Verbs }
 import ./access { Student }
 import ./groups { group_of }
 import ./state { database, Group, State, Wishes, WishList }
+import ./turns
 
 pub fn add_routes(edit router: http.Router<Text>) {
   router.read("GET /group/wishes", show)
   router.write("PUT /group/wishes", set)
+  router.background(turns.run_lists_when_due)
 }
 
 data NewList is Json { suites: Wishes, or_any: Bool }
@@ -18,7 +20,7 @@ pub data ListView { suites: Wishes, or_any: Bool, set_by: Text?, status: Text }
 pub ListView is Json { writes_null = true }
 
 fn show(student: Student, request: Request) -> ListView {
-  database.read(request, state => own_view(state, student.caller.id))
+  turns.read(request, state => own_view(state, student.caller.id))
 }
 
 pub fn own_view(state: State, student: Str) -> ListView {
