@@ -7,6 +7,7 @@ import server/verbs { Verbs }
 import ./access { Coordinator }
 import ./paging { Listing, listing, Wanted }
 import ./state { Approval, database }
+import ./turns
 
 pub fn add_routes(edit router: http.Router<Text>) {
   router.read("GET /approvals", list)
@@ -25,7 +26,7 @@ fn list(_: Coordinator, request: Request, wanted: Wanted) -> Listing<ApprovalVie
 }
 
 fn approve(coordinator: Coordinator, request: Request, student: Str) -> Response {
-  database.write(request, coordinator.caller, (state, tx) => {
+  turns.write(request, coordinator.caller, (state, tx) => {
     access.check_role(tx, :coordinator)
     if not state.students.has(student) { fail error.not_found() }
     state.set_approval(student, Approval { by: tx.user_id, at: tx.now })
@@ -34,7 +35,7 @@ fn approve(coordinator: Coordinator, request: Request, student: Str) -> Response
 }
 
 fn withdraw(coordinator: Coordinator, request: Request, student: Str) -> Response {
-  database.write(request, coordinator.caller, (state, tx) => {
+  turns.write(request, coordinator.caller, (state, tx) => {
     access.check_role(tx, :coordinator)
     if not state.all_approvals().has(student) { fail error.not_found() }
     state.set_approval(student, none)

@@ -6,7 +6,7 @@ import server/http { Created, Reply, Request, Response }
 import server/verbs { Verbs }
 import ./access { Staff, Student }
 import ./paging { Listing, listing, Wanted }
-import ./state { database, Group, Membership, State }
+import ./state { Group, Membership, State }
 import ./turns
 
 pub fn add_routes(edit router: http.Router<Text>) {
@@ -85,7 +85,7 @@ fn show_own(student: Student, request: Request) -> GroupView {
 pub fn own_view(state: State, student: Str) -> GroupView { view(state, group_of(state, student).0) }
 
 fn start_own(student: Student, request: Request) -> Response {
-  database.write(request, student.caller, (state, tx) => {
+  turns.write(request, student.caller, (state, tx) => {
     check_has_no_group(state, tx.user_id)
     check_deadline(state, tx.now)
     id = tx.new_id()
@@ -96,7 +96,7 @@ fn start_own(student: Student, request: Request) -> Response {
 }
 
 fn leave_own(student: Student, request: Request) -> Response {
-  database.write(request, student.caller, (state, tx) => {
+  turns.write(request, student.caller, (state, tx) => {
     (id, group) = group_of(state, tx.user_id)
     if group.suite is not none {
       fail error.conflict(

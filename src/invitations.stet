@@ -6,7 +6,7 @@ import server/verbs { Verbs }
 import ./access { Student }
 import ./groups { group_of, MemberView }
 import ./paging { Listing, listing, Wanted }
-import ./state { database, Group, Id, Invitation, max_beds, Membership, State }
+import ./state { Group, Id, Invitation, max_beds, Membership, State }
 import ./turns
 
 pub fn add_routes(edit router: http.Router<Text>) {
@@ -41,7 +41,7 @@ fn sent_to(student: Str, invitation: Invitation) -> Sent {
 
 // Inviting someone again replaces their invitation with a fresh one.
 fn invite(student: Student, request: Request, new: NewInvitation) -> Response {
-  database.write(request, student.caller, (state, tx) => {
+  turns.write(request, student.caller, (state, tx) => {
     (id, group) = group_of(state, tx.user_id)
     if not group.takes_members() {
       fail error.conflict("your group can't take new members any more", code: "group_closed")
@@ -100,7 +100,7 @@ pub fn received_page(state: State, student: Str, wanted: Wanted, now: Moment) ->
 }
 
 fn accept(student: Student, request: Request, group: Str) -> Response {
-  database.write(request, student.caller, (state, tx) => {
+  turns.write(request, student.caller, (state, tx) => {
     use_up(edit state, tx.user_id, group, tx.now)
     groups.check_has_no_group(state, tx.user_id)
     if state.size_of(group) >= max_beds {
@@ -114,14 +114,14 @@ fn accept(student: Student, request: Request, group: Str) -> Response {
 }
 
 fn decline(student: Student, request: Request, group: Str) -> Response {
-  database.write(request, student.caller, (state, tx) => {
+  turns.write(request, student.caller, (state, tx) => {
     use_up(edit state, tx.user_id, group, tx.now)
     http.empty(204)
   })
 }
 
 fn withdraw(student: Student, request: Request, invitee: Str) -> Response {
-  database.write(request, student.caller, (state, tx) => {
+  turns.write(request, student.caller, (state, tx) => {
     (id, _) = group_of(state, tx.user_id)
     use_up(edit state, invitee, id, tx.now)
     http.empty(204)

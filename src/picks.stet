@@ -6,14 +6,15 @@ import server/http { Request, Response }
 import server/verbs { Verbs }
 import ./access { Student }
 import ./groups
-import ./state { database, Group, Id, State }
+import ./state { Group, Id, State }
+import ./turns
 
 pub fn add_routes(edit router: http.Router<Text>) { router.write("POST /group/pick", pick) }
 
 data Choice is Json { suite: Id }
 
 fn pick(student: Student, request: Request, choice: Choice) -> Response {
-  database.write(request, student.caller, (state, tx) => {
+  turns.write(request, student.caller, (state, tx) => {
     http.json_of(200, take_suite(edit state, tx.user_id, choice.suite, tx.now))
   })
 }

@@ -86,6 +86,12 @@ pub State is saved_state.Stored {
     )
     proved require run_once
 
+    lists_first = tx.keeps_rule(
+      "nothing gets ahead of a list whose turn has started",
+      due_lists_go_first(before, after, tx.now),
+    )
+    proved require lists_first
+
     exact = tx.keeps_rule(
       "a group takes one vacant suite that it fills exactly",
       picks_fit(before, after),
@@ -329,6 +335,18 @@ fn lists_run_once(before: State, after: State, now: Moment) -> Bool {
         and (outcome is :granted) == (group.suite is not none)
     }
   })
+}
+
+// While one is due, nothing that its result depends on changes, except that lists take suites.
+fn due_lists_go_first(before: State, after: State, now: Moment) -> Bool {
+  [first] = before.groups.all_by(it => it.waiting).limit(1).keys() else return true
+  if not turn_has_come(before, first, now) { return true }
+  keeps_arrangements(before, after)
+    and keeps_approvals(before, after)
+    and after.memberships.all_changes(before.memberships, (_, _, _) => false)
+    and after.groups.all_changes(before.groups, (_, old_group, new_group) => {
+      old_group?.list == :waiting and new_group?.list is some(:granted | :unmet)
+    })
 }
 
 fn picks_fit(before: State, after: State) -> Bool {

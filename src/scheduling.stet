@@ -5,6 +5,7 @@ import server/verbs { Verbs }
 import ./access { Staff }
 import ./schedule { Schedule }
 import ./state { database, State }
+import ./turns
 
 pub fn add_routes(edit router: http.Router<Text>) {
   router.read("GET /schedule", show)
@@ -20,7 +21,7 @@ fn show(_: SignedIn<Text>, request: Request) -> Schedule {
 pub fn view(state: State) -> Schedule { error.found(state.schedule) }
 
 fn set(staff: Staff, request: Request, new: Schedule) -> Response {
-  database.write(request, staff.caller, (state, tx) => {
+  turns.write(request, staff.caller, (state, tx) => {
     access.check_role(tx, :staff)
     tx.allow_when_full()  // Staff can extend `closes` even if expired swaps have filled memory.
     if state.turns is some(turns) {

@@ -328,6 +328,18 @@ test "a list waits for its turn, and is then granted or unmet for good" {
   expect broken_rule(before, "cy", state => state.house("solo", "single"), 110) == ""
 }
 
+test "nothing gets ahead of a list whose turn has started" {
+  before = waiting_for(["single"])
+  later = Schedule { ..sample_schedule(), accessible_cutoff: at(350) }
+  for (now, expected) in [(109, ""), (110, "nothing gets ahead of a list whose turn has started")] {
+    expect broken_rule(before, "bo", state => state.house("pair", "double"), now) == expected
+    expect broken_rule(before, "cy", state => state.memberships.remove("cy"), now) == expected
+    expect broken_rule(before, "staff:sam", state => state.suites.remove("single"), now) == expected
+    expect broken_rule(before, "coordinator:cleo", state => state.approve("cy"), now) == expected
+    expect rescheduling(before, later, now) == expected
+  }
+}
+
 test "a group takes one vacant suite that it fills exactly" {
   rule = "a group takes one vacant suite that it fills exactly"
   expect broken_rule(drawn(), "cy", state => state.house("solo", "double"), 350) == rule

@@ -5,7 +5,7 @@ import server/http { Request, Response, SignedIn }
 import server/verbs { Verbs }
 import ./access { Staff }
 import ./paging { Listing, listing, Wanted }
-import ./state { Beds, database, Id, Name, State, Suite }
+import ./state { Beds, Id, Name, State, Suite }
 import ./turns
 
 pub fn add_routes(edit router: http.Router<Text>) {
@@ -37,7 +37,7 @@ pub fn page(state: State, wanted: Wanted) -> Listing<SuiteView> {
 }
 
 fn enter(staff: Staff, request: Request, id: Id, body: SuiteBody) -> Response {
-  database.write(request, staff.caller, (state, tx) => {
+  turns.write(request, staff.caller, (state, tx) => {
     access.check_role(tx, :staff)
     check_vacant(state, id)
     status: u16 = if state.suites.has(id) { 200 } else { 201 }
@@ -48,7 +48,7 @@ fn enter(staff: Staff, request: Request, id: Id, body: SuiteBody) -> Response {
 }
 
 fn remove(staff: Staff, request: Request, id: Str) -> Response {
-  database.write(request, staff.caller, (state, tx) => {
+  turns.write(request, staff.caller, (state, tx) => {
     access.check_role(tx, :staff)
     if not state.suites.has(id) { fail error.not_found() }
     check_vacant(state, id)

@@ -9,6 +9,7 @@ import ./expiry
 import ./paging { Listing, listing, Wanted }
 import ./state { database, Membership, State, Swap }
 import ./terms { gain, Move, Moves }
+import ./turns
 
 pub fn add_routes(edit router: http.Router<Text>) {
   router.write("POST /swaps", propose)
@@ -70,7 +71,7 @@ pub fn own_view(state: State, student: Str, id: Str) -> SwapView {
 
 // This looks up nobody else's suite or approval, or a proposal would be a way to ask about them.
 fn propose(student: Student, request: Request, proposal: Proposal) -> Response {
-  database.write(request, student.caller, (state, tx) => {
+  turns.write(request, student.caller, (state, tx) => {
     check_swaps_are_open(state, tx.now)
     for move in proposal.moves {
       if not state.students.has(move.student) {
@@ -105,7 +106,7 @@ fn propose(student: Student, request: Request, proposal: Proposal) -> Response {
 // The last student's consent and everyone's move are one change. If the move is refused, that
 // consent isn't saved either, and can be given again later.
 fn agree(student: Student, request: Request, id: Str) -> Response {
-  database.write(request, student.caller, (state, tx) => {
+  turns.write(request, student.caller, (state, tx) => {
     http.json_of(200, give_consent(edit state, tx.user_id, id, tx.now))
   }) catch refusal {
     fail once_final(refusal, id)

@@ -2,7 +2,7 @@
 // it runs, it finds things as they were at that moment, and nobody sees a result that isn't saved.
 import error
 import tasks
-import server/http { Request }
+import server/http { Request, Response, SignedIn }
 import server/marks
 import server/rules
 import server/saved_state
@@ -33,6 +33,31 @@ pub fn read<T: Copy + Owned>(
   view: pure fn(State) -> T fails error.Error allowing marks.Rows,
 ) -> T {
   saved_state.read(request, once_none_is_due(), view)
+}
+
+// `database.write`, for a change that could affect a list's result, or depend on it. Only the
+// change itself can tell that no list is due, since a turn may start while it's in line.
+pub fn write(
+  request: Request,
+  caller: SignedIn<Text>,
+  change: saved_state.Edit<State, Response>,
+) -> Response {
+  loop {
+    return database.write(request, caller, (state, tx) => {
+      if is_any_due(state, tx.now) {
+        tx.rollback()  // This lets the request write again.
+        fail error.conflict("a list has to run first", code: "list_due")
+      }
+
+      change(edit state, edit tx)
+    }) catch error.Error { code: "list_due", .. } {
+      // The background task may see nothing due, since `tx.now` ignores a small step back of the
+      // clock.
+      run_batch()
+      _ = once_none_is_due()
+      continue
+    }
+  }
 }
 
 // The request's own time limit ends the wait.

@@ -1,7 +1,8 @@
-import server/scenarios { TestClient, kill, start, wait }
+import tasks
+import server/scenarios { TestClient, kill, power_loss, set_disk_fault, start, wait }
 import ./campus {
-  choose, coordinator, draw_lottery, enroll, form_group, go_to, join, march, outcome, put_schedule,
-  put_suite, send_invitation, staff, usual_schedule, wish, with_server,
+  choose, consent, coordinator, draw_lottery, enroll, form_group, go_to, join, march, offer,
+  outcome, put_schedule, put_suite, send_invitation, staff, usual_schedule, wish, with_server,
 }
 import ./schedule { Schedule }
 
@@ -184,5 +185,146 @@ test "with or_any, a list takes the first vacant suite that isn't accessible, an
     kill()
     start([])
     expect results([ann, bo, cy]) == expected and vacancies() == "ash birch yew"
+  })
+}
+
+test "an overdue pick can't get ahead of a list whose turn has started" {
+  with_server(() => {
+    (ann, bo, _) = three_in_line()
+    leave_list(bo, "oak")
+    go_to(start_of(2))
+    expect outcome(choose(ann, "oak")) == "409 suite_taken"
+    expect results([ann, bo]) == "none, granted oak"
+  })
+}
+
+test "a group whose list is unmet picks by hand" {
+  with_server(() => {
+    (ann, bo, _) = three_in_line()
+    leave_list(bo, "oak")
+    go_to(start_of(2) - 1s)
+    expect outcome(choose(ann, "oak")) == "200"
+    go_to(start_of(2))
+    expect results([ann, bo]) == "none oak, unmet"
+    expect outcome(wish(bo, "elm")) == "409 turn_started"
+    expect outcome(choose(bo, "elm")) == "200"
+    expect statuses_for_staff() == "none unmet none"
+  })
+}
+
+test "after an outage, each list is judged as of its own turn" {
+  with_server(() => {
+    (ann, bo, cy) = three_in_line(cutoff: march(3) + 15m)
+    for student in [ann, bo, cy] { leave_list(student, "ash oak elm") }
+    kill()
+    go_to(march(10))
+    start([])
+    expect outcome(staff().delete("/suites/oak")) == "409 suite_taken"
+    expect results([ann, bo, cy]) == "granted oak, granted elm, granted ash"
+    kill()
+    start([])
+    expect results([ann, bo, cy]) == "granted oak, granted elm, granted ash"
+  })
+}
+
+test "a suite that an overdue list wins can be offered in a swap at once" {
+  with_server(() => {
+    (ann, bo, _) = three_in_line()
+    for student in [ann, bo] { leave_list(student, "elm oak") }
+    go_to(march(4))
+    swap = offer(ann, "{ann.name} elm oak, {bo.name} oak elm").text_at("id")
+    expect consent(bo, swap).text_at("status") == "done"
+    expect results([ann, bo]) == "granted oak, granted elm"
+  })
+}
+
+type Rival = pick | late_pick | leaving | removal | resizing | withdrawal | rescheduling
+
+test "no request gets ahead of a list, though several come as its turn starts" {
+  with_server(() => {
+    (ann, _, _) = three_in_line()
+    (dee, eve, flo) = (enroll("dee"), enroll("eve"), enroll("flo"))
+    for student in [flo, eve, dee] { _ = form_group([student]) }
+    expect coordinator().put("/approvals/dee", "").status() == 204
+    for student in [eve, dee] { leave_list(student, "ash oak") }
+    released = Schedule { ..usual_schedule(), accessible_cutoff: march(2) }
+    go_to(start_of(4))
+    _ = simulate(only: [], () => tasks.map_index(Rival.all.size, i => match Rival.all[i] {
+      :pick => expect outcome(choose(ann, "oak")) == "409 suite_taken"
+      :late_pick => expect outcome(choose(flo, "oak")) == "409 suite_taken"
+      :leaving => expect outcome(eve.delete("/group")) == "409 already_housed"
+      :removal => expect outcome(staff().delete("/suites/ash")) == "409 suite_taken"
+      :resizing => expect outcome(put_suite("oak", 2)) == "409 suite_taken"
+      :withdrawal => expect outcome(coordinator().delete("/approvals/dee")) == "204"
+      :rescheduling => expect outcome(put_schedule(released)) == "200"
+    }))
+
+    expect results([eve, dee]) == "granted oak, granted ash"
+  })
+}
+
+test "a list that's still on its way to the disk when its turn starts goes ahead of a pick" {
+  with_server(() => {
+    (ann, bo, _) = three_in_line()
+    go_to(start_of(2) - 1s)
+    set_disk_fault(:slow(3s))
+    (_, picked) = tasks.all(
+      () => leave_list(bo, "oak"),
+      () => {
+        wait(1500ms)
+        outcome(choose(ann, "oak"))
+      },
+    )
+
+    expect picked == "409 suite_taken" and results([bo]) == "granted oak"
+  })
+}
+
+test "a write that waited for a list is done once, however often its key is sent" {
+  with_server(() => {
+    (ann, bo, _) = three_in_line()
+    leave_list(bo, "oak")
+    go_to(start_of(2))
+    keyed = ann.with_header("idempotency-key", "pick")
+    for _ in 0..2 { expect choose(keyed, "elm").text_at("suite") == "elm" }
+  })
+}
+
+type Sighting = read | vacancy | refusal
+
+test "a list's result that was seen stands if the power fails and the clock goes back" {
+  sighting = each(Sighting.all)
+  with_server(() => {
+    (ann, bo, cy) = three_in_line()
+    for student in [bo, cy] { leave_list(student, "oak") }
+    go_to(start_of(3))
+    match sighting {
+      :read => expect results([cy]) == "unmet"
+      :vacancy => expect vacancies() == "ash birch elm yew"
+      :refusal => expect outcome(choose(ann, "oak")) == "409 suite_taken"
+    }
+
+    power_loss()
+    go_to(march(2))
+    start([])
+    for student in [bo, cy] { expect outcome(wish(student, "elm")) == "409 turn_started" }
+    expect results([bo, cy]) == "granted oak, unmet"
+  })
+}
+
+test "while a list's result can't be saved, nothing shows it or gets ahead of it" {
+  set_time_limit(120s)
+  with_server(() => {
+    (ann, bo, _) = three_in_line()
+    leave_list(bo, "oak")
+    set_disk_fault(:full)
+    go_to(start_of(2))
+    for path in ["/group/wishes", "/group", "/suites"] { expect bo.get(path).status() == 504 }
+    expect choose(ann, "oak").status() == 507
+    expect bo.get("/me").status() == 200
+
+    set_disk_fault(:ok)
+    wait(2m)
+    expect results([bo]) == "granted oak"
   })
 }

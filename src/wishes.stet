@@ -5,7 +5,7 @@ import server/http { Request, Response }
 import server/verbs { Verbs }
 import ./access { Student }
 import ./groups { group_of }
-import ./state { database, Group, State, Wishes, WishList }
+import ./state { Group, State, Wishes, WishList }
 import ./turns
 
 pub fn add_routes(edit router: http.Router<Text>) {
@@ -34,7 +34,7 @@ pub fn own_view(state: State, student: Str) -> ListView {
 // This doesn't ask whether the group could have a suite, or a list would be a way to ask who is
 // approved.
 fn set(student: Student, request: Request, new: NewList) -> Response {
-  database.write(request, student.caller, (state, tx) => {
+  turns.write(request, student.caller, (state, tx) => {
     (id, group) = group_of(state, tx.user_id)
     if has_turn_started(state, group, tx.now) {
       fail error.conflict("your group's turn has started", code: "turn_started")
