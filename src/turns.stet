@@ -134,10 +134,8 @@ fn first_vacant(state: State, beds: Int, edit bookmarks: Bookmarks) -> Text? {
   from = bookmarks.get(beds) else ""
   for row in state.suites.all_with_key(it => it.ordinary, beds).from(from) {
     id = row.key()
-    if state.is_vacant(id) {
-      bookmarks[beds] = id
-      return id
-    }
+    bookmarks[beds] = id
+    if state.is_vacant(id) { return id }
   }
 
   none

@@ -1,3 +1,4 @@
+import json
 import tasks
 import server/scenarios { TestClient, kill, power_loss, set_disk_fault, start, wait }
 import ./campus {
@@ -326,5 +327,45 @@ test "while a list's result can't be saved, nothing shows it or gets ahead of it
     set_disk_fault(:ok)
     wait(2m)
     expect results([bo]) == "granted oak"
+  })
+}
+
+test "2,000 overdue lists all run in turn order" {
+  set_time_limit(10m)
+  with_server(() => {
+    singles = List.filled_by(2_000, i => "s{(i + 1).zero_pad(4)}")
+    best_first = singles[1_950..].reversed()
+    _ = tasks.map_index(2_000, max_tasks: 50, i => {
+      expect put_suite(singles[i], 1).status() == 201
+    })
+
+    _ = tasks.map_index(2_000, max_tasks: 50, i => {
+      student = enroll("student-{i}")
+      _ = form_group([student])
+      leave_list(student, best_first.join(" "), or_any: true)
+    })
+
+    expect put_schedule(Schedule { ..usual_schedule(), swaps_open: march(20), closes: march(25) })
+        .status()
+      == 200
+    go_to(march(2))
+    expect staff().post("/lottery", "").status() == 201
+    kill()
+    go_to(start_of(2_001))
+    start([])
+
+    by_number = best_first + copy singles[..1_950]
+    var from = ""
+    for page in 0..10 {
+      listed = json.parse(staff().get("/groups?limit=200&from={from}").body)
+      groups = listed.at("items").items().list()
+      expect groups.size == 200
+      for group in groups {
+        expect group.at("wishes").text() == "granted"
+        expect group.at("suite").text() == by_number[group.at("number").int() - 1]
+      }
+
+      if page < 9 { from = listed.at("next").text() }
+    }
   })
 }

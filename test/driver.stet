@@ -88,6 +88,13 @@ pub fn open_swaps() -> Moment {
   picking_opens
 }
 
+// It sends no key, since staff have only 10,000 a day.
+pub fn put_single(id: Str) {
+  body = `{"name":"Single","beds":1,"accessible":false}`
+  request = web.Request { method: "PUT", body: :bytes("application/json", body) }
+  _ = client(staff_token).request("/suites/{id}", request)
+}
+
 // Enrolls a student, who takes the single that has their number. Returns their token.
 pub fn house_alone(number: Int) -> Text {
   token = enroll(number)
@@ -98,6 +105,14 @@ pub fn house_alone(number: Int) -> Text {
     json.object().put("suite", suite_id(number)).finish(),
   )
   token
+}
+
+pub data Wishes is Json { status: Text }
+
+pub fn leave_list(token: Str, suites: List<Text>) {
+  body = json.object().put("suites", suites).put("or_any", true).finish()
+  request = web.Request { method: "PUT", body: :bytes("application/json", body) }
+  _ = client(token).request("/group/wishes", request)
 }
 
 // Proposes that each of these students takes the next one's single. Returns the swap's id.

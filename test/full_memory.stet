@@ -6,7 +6,7 @@ import tasks
 import web
 import ./driver {
   client, expect_status, house_alone, open_swaps, propose_ring, set_schedule, staff_token, start,
-  stop, student_id,
+  stop, student_id, enroll, leave_list, Lottery, Made, post, put_single, suite_id, Wishes,
 }
 
 const fillers = 16
@@ -32,7 +32,7 @@ fn post_with_key(token: Str, path: Url, key: Str) {
   if client(token).send(path, request).status() != 200 { fail Refused { key } }
 }
 
-fn main() {
+fn swaps_and_tokens() {
   server = start("data", [exec.Variable { name: "STET_MEMORY", value: "32M" }])
   picking_opens = open_swaps()
   (ann, bo, cy) = (house_alone(0), house_alone(1), house_alone(2))
@@ -63,4 +63,37 @@ fn main() {
   set_schedule(picking_opens, 1)
   expect_status(cy, unanswered, "expired")
   stop(server)
+}
+
+// There are more of them than one change runs.
+fn lists() {
+  server = start("lists", [exec.Variable { name: "STET_MEMORY", value: "32M" }])
+  set_schedule(Clock.now() + 30m, 1)
+  _ = post<Lottery>(staff_token, "/lottery")
+  tokens = tasks.map_index(2_000, max_tasks: fillers, i => {
+    put_single(suite_id(i))
+    token = enroll(i)
+    _ = post<Made>(token, "/group")
+    leave_list(token, [suite_id(i)])
+    token
+  })
+
+  _ = tasks.map_index(fillers, i => enroll_until_full((i + 1) * 100_000))
+  next = enroll_until_full(tokens.size)
+  picking_opens = Clock.now() + 5s
+  set_schedule(picking_opens, 1)
+  _ = enroll_until_full(next)
+  _ = tasks.sleep(picking_opens - Clock.now())
+  for token in tokens {
+    if client(token).get_json<Wishes>("/group/wishes").status != "granted" {
+      panic("a list didn't run")
+    }
+  }
+
+  stop(server)
+}
+
+fn main() {
+  swaps_and_tokens()
+  lists()
 }
