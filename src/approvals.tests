@@ -2,7 +2,7 @@ import server/scenarios { anonymous, checkpoint }
 import server/two_worlds
 import ./campus {
   coordinator, choose, consent, move_in, offer, enroll, form_group, outcome, put_suite, staff,
-  with_server,
+  show_a_list, wish, with_server,
 }
 
 with scenarios
@@ -31,6 +31,7 @@ test "staff and students can't tell who is approved" {
   set_time_limit(5m)
   two_worlds.run(with_server, worlds => {
     (ann, bo, cy, di) = (enroll("ann"), enroll("bo"), enroll("cy"), enroll("di"))
+    show_a_list(ann)
     move_in([("ramp", [cy]), ("oak", [di])])
     _ = form_group([ann, bo])
     expect put_suite("elm", 3, accessible: true).status() == 201
@@ -43,6 +44,7 @@ test "staff and students can't tell who is approved" {
 
     for student in [ann, bo, di] {
       _ = choose(student, "elm")
+      _ = wish(student, "elm")
       _ = offer(student, "di oak ramp, ann ramp oak")
       _ = consent(student, swap)
     }

@@ -103,6 +103,14 @@ pub fn wish(member: TestClient, suites: Str, or_any: Bool = false) -> Reply {
   member.put("/group/wishes", body.finish())
 }
 
+// Before the draw, this gives `two_worlds` a list that succeeded, from which it makes up others.
+pub fn show_a_list(student: TestClient) {
+  _ = form_group([student])
+  expect put_suite("sample", 1).status() == 201 and wish(student, "sample").status() == 200
+  expect student.delete("/group").status() == 204
+  expect staff().delete("/suites/sample").status() == 204
+}
+
 // Runs the draw so that each list of students gets the suite beside it, and goes on to when swaps
 // open. A suite named "ramp" is accessible, and its first student is approved.
 pub fn move_in(homes: [(Str, List<TestClient>)]) {

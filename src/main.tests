@@ -1,11 +1,11 @@
 // Tests of every route together.
 import server/access_test { Customer }
 import server/request_search
-import server/scenarios { anonymous }
+import server/scenarios { anonymous, move_clock }
 import ./access { Role }
 import ./campus {
   choose, consent, coordinator, draw_lottery, enroll, form_group, go_to, march, offer, outcome,
-  put_suite, send_invitation, staff, with_server,
+  put_suite, send_invitation, staff, wish, with_server,
 }
 
 // A new GET also needs a case in privacy.stet.
@@ -99,6 +99,11 @@ fn set_up_circle(name: Str) -> Customer {
   expect coordinator().put("/approvals/{a.name}", "").status() == 204
   (_, _, unhoused) = (form_group([a, b]), form_group([c]), form_group([d]))
   expect choose(a, double).status() == 200 and choose(c, single).status() == 200
+
+  // A list can be left only before the turn, so the clock goes back for it. This one is unmet.
+  move_clock(-48h)
+  expect wish(d, "{single} {double}").status() == 200
+  move_clock(48h)
 
   expect send_invitation(d, e.name).status() == 201
   expect e.post("/invitations/{unhoused}/decline", "").status() == 204

@@ -1,10 +1,11 @@
 // A whole draw of random requests, checked against a plain model that's written from SPEC.md and
 // README.md. The rules only say what's refused, so this is what shows that fair requests succeed.
+import json
 import random
 import server/scenarios { Reply, kill, start }
 import ./campus {
   choose, consent, coordinator, enroll, go_to, join, march, offer, put_schedule, put_suite,
-  send_invitation, staff, usual_schedule, with_server,
+  send_invitation, staff, usual_schedule, wish, with_server,
 }
 import ./schedule { Schedule }
 
@@ -18,7 +19,17 @@ table Suite | beds: Int | accessible: Bool {
   yew       | 2         | true
 }
 
-data Team { id: Text, members: List<Int>, number: Int? = none, suite: Suite? = none }
+type Progress = waiting | granted | unmet
+data Wishes { suites: List<Suite>, or_any: Bool, by: Int, status: Progress = :waiting }
+
+data Team {
+  id: Text,
+  members: List<Int>,
+  number: Int? = none,
+  suite: Suite? = none,
+  wishes: Wishes? = none,
+}
+
 data Invite { to: Int, team: Text, by: Int, sent: Moment }
 data Leg { student: Int, from: Suite, to: Suite }
 type Status = open | done | declined | superseded | expired
@@ -50,6 +61,36 @@ fn Model.expire_deals(edit self) {
 
 fn Model.suits(self, suite: Suite, residents: [Int]) -> Bool {
   not suite.accessible or @now >= march(6) or residents.any(it => @approved.has(it))
+}
+
+fn Model.turn_of(self, team: Team) -> Moment? {
+  turns = try @turns
+  march(3) + 10m * ((team.number else turns + 1) - 1)
+}
+
+// Time stops at each turn on the way. Teams are in the order that they were started.
+fn Model.pass_time(edit self, until: Moment) {
+  for turn in 0..=names.size {
+    starts = march(3) + 10m * turn
+    if not @now < starts <= until { continue }
+    @now = starts
+    for at in 0..@teams.size {
+      if @turn_of(@teams[at]) == starts { @run_list(at) }
+    }
+  }
+
+  @now = until
+  @expire_deals()
+}
+
+// A member tries each suite by hand.
+fn Model.run_list(edit self, at: Int) {
+  team = copy @teams[at]
+  wishes = team.wishes else return
+  tries = wishes.suites + Suite.all.filter(it => wishes.or_any and not it.accessible)
+  for suite in tries { _ = @pick(team.members[0], suite) }
+  status: Progress = if @teams[at].suite is none { :unmet } else { :granted }
+  @teams[at].wishes = Wishes { ..wishes, status }
 }
 
 // Each of these says whether the request should succeed, and if so changes the model.
@@ -98,6 +139,13 @@ fn Model.pick(edit self, student: Int, suite: Suite) -> Bool {
   if team.suite is not none or @teams.any(it => it.suite == suite) { return false }
   if team.members.size != suite.beds or not @suits(suite, team.members) { return false }
   @teams[at].suite = suite
+  true
+}
+
+fn Model.wish(edit self, take wishes: Wishes) -> Bool {
+  at = @team_at(wishes.by) else return false
+  if @turn_of(@teams[at]) is some(starts) and starts <= @now { return false }
+  @teams[at].wishes = if wishes.suites.is_empty() and not wishes.or_any { none } else { wishes }
   true
 }
 
@@ -165,7 +213,7 @@ fn Model.ring(self, students: [Int]) -> List<Leg> {
   })
 }
 
-type Action = found | leave | invite | accept | approve | pick | propose | agree | decline
+type Action = found | leave | invite | accept | approve | wish | pick | propose | agree | decline
 
 fn act(edit model: Model, clients: [scenarios.TestClient], edit rng: random.Rng, action: Action) {
   var order: List<Int> = [0, 1, 2, 3, 4, 5]
@@ -191,6 +239,14 @@ fn act(edit model: Model, clients: [scenarios.TestClient], edit rng: random.Rng,
           .call(if was_approved { "DELETE" } else { "PUT" }, "/approvals/{names[me]}", ""),
         true,
       )
+    }
+    :wish => {
+      var suites = copy Suite.all[..]
+      rng.shuffle(edit suites)
+      suites.truncate(rng.below(4))
+      or_any = rng.chance(0.4)
+      sent = wish(clients[me], suites.map(it => it.name).join(" "), or_any)
+      (sent, model.wish(Wishes { suites, or_any, by: me }))
     }
     :pick => {
       suite = Suite.all[rng.below(Suite.all.size)]
@@ -225,6 +281,8 @@ fn expect_same_groups(model: Model) {
       == if team.suite is some(it) { "\"{it.name}\"" } else { "null" }
     expect listed.json_at("items.{i}.number")
       == if team.number is some(it) { "{it}" } else { "null" }
+    expect listed.text_at("items.{i}.wishes")
+      == if team.wishes is some(it) { it.status.name } else { "none" }
     size = Size(listed.int_at("items.{i}.members.size"))
     expect List.filled_by(size, j => listed.text_at("items.{i}.members.{j}.id"))
       == team.members.map(it => copy names[it]).sorted()
@@ -236,6 +294,16 @@ fn expect_same_deals(model: Model, clients: [scenarios.TestClient]) {
   for deal in model.deals {
     expect clients[deal.legs[0].student].get("/swaps/{deal.id}").text_at("status")
       == deal.status.name
+  }
+}
+
+fn expect_same_lists(model: Model, clients: [scenarios.TestClient]) {
+  for team in model.teams {
+    wishes = team.wishes else continue
+    shown = clients[team.members[0]].get("/group/wishes")
+    expect shown.json_at("suites") == json.encode(wishes.suites.map(it => "{it.name}"))
+    expect shown.json_at("or_any") == "{wishes.or_any}"
+    expect shown.text_at("set_by") == names[wishes.by]
   }
 }
 
@@ -254,8 +322,8 @@ fn draw(edit model: Model) {
     == List.filled_by(model.teams.size, i => i + 1)
 }
 
-const forming: [Action] = [:found, :invite, :invite, :accept, :accept, :leave]
-const picking: [Action] = [:pick, :pick, :pick, :pick, :found]
+const forming: [Action] = [:found, :invite, :invite, :accept, :accept, :leave, :wish, :wish]
+const picking: [Action] = [:pick, :pick, :pick, :pick, :found, :wish]
 const swapping: [Action] = [:propose, :agree, :agree, :agree]
 
 test "a random draw goes as a plain model says" (seed: u32) with scenarios {
@@ -290,8 +358,7 @@ test "a random draw goes as a plain model says" (seed: u32) with scenarios {
       kill()
       start([])
       go_to(moment)
-      model.now = moment
-      model.expire_deals()
+      model.pass_time(moment)
       if at == 2 { draw(edit model) }
       for _ in 0..30 {
         if at == 1 and rng.chance(0.1) {
@@ -309,6 +376,7 @@ test "a random draw goes as a plain model says" (seed: u32) with scenarios {
       }
 
       expect_same_deals(model, clients)
+      expect_same_lists(model, clients)
     }
   })
 }

@@ -4,7 +4,7 @@ import server/scenarios { TestClient, anonymous }
 import server/two_worlds
 import ./campus {
   choose, consent, coordinator, enroll, form_group, go_to, march, move_in, offer, outcome,
-  put_suite, send_invitation, staff, suites_of, with_server,
+  put_suite, send_invitation, staff, suites_of, draw_lottery, show_a_list, wish, with_server,
 }
 
 with scenarios
@@ -13,6 +13,7 @@ with scenarios
 // invitations.
 fn before_two_picks() -> (TestClient, TestClient, TestClient, TestClient) {
   (ann, bo, cy, di) = (enroll("ann"), enroll("bo"), enroll("cy"), enroll("di"))
+  show_a_list(di)
   move_in([("yew", [ann])])
   for id in ["ash", "elm", "oak"] { expect put_suite(id, 1).status() == 201 }
   for student in [bo, cy, di] { _ = form_group([student]) }
@@ -27,6 +28,7 @@ fn probe_for_bo(ann: TestClient, di: TestClient) {
     swap = offer(ann, "ann yew {guess}, bo {guess} yew").text_at("id")
     expect consent(ann, swap).text_at("status") == "open"
     expect outcome(choose(di, guess)) == "409 suite_taken"
+    for student in [ann, di] { expect outcome(wish(student, guess)) == "409 turn_started" }
   }
 
   expect send_invitation(di, "bo").status() == 201
@@ -76,6 +78,7 @@ test "a whole draw, with picks and swaps that succeed, doesn't show who is appro
       () => coordinator().put("/approvals/ann", ""),
     )
 
+    show_a_list(ann)
     move_in([("elm", [ann]), ("oak", [bo]), ("ramp", [cy, di])])
     expect put_suite("ash", 1).status() == 201
     expect consent(ann, offer(bo, "ann elm oak, bo oak elm").text_at("id")).status() == 200
@@ -88,6 +91,7 @@ test "a whole draw, with picks and swaps that succeed, doesn't show who is appro
     open = offer(ann, "ann ramp oak, di oak ramp").text_at("id")
     expect di.post("/swaps/{open}/decline", "").status() == 200
     _ = form_group([ed])
+    for student in [ann, bo, di, ed] { expect outcome(wish(student, "ramp")) == "409 turn_started" }
   })
 }
 
@@ -95,6 +99,7 @@ test "a group that takes an accessible suite, and swaps, can't tell which of the
   set_time_limit(5m)
   two_worlds.run(with_server, worlds => {
     (ann, bo, cy, di) = (enroll("ann"), enroll("bo"), enroll("cy"), enroll("di"))
+    show_a_list(ann)
     move_in([("oak", [di]), ("yew", [enroll("ed")])])
     flo = enroll("flo")
     _ = (form_group([ann, bo, cy]), form_group([flo]))
@@ -106,6 +111,7 @@ test "a group that takes an accessible suite, and swaps, can't tell which of the
       () => coordinator().put("/approvals/bo", ""),
     )
 
+    for student in [ann, cy, di, flo] { expect outcome(wish(student, "elm")) == "409 turn_started" }
     expect choose(ann, "elm").status() == 200
     expect consent(di, offer(cy, "cy elm oak, di oak elm").text_at("id")).status() == 200
 
@@ -113,5 +119,52 @@ test "a group that takes an accessible suite, and swaps, can't tell which of the
     swap = offer(ann, "ann elm oak, cy oak yew, ed yew elm").text_at("id")
     expect consent(cy, swap).text_at("status") == "open"
     expect suites_of([ann, bo, cy, di]) == "elm elm oak elm"
+  })
+}
+
+// Bo has left Ann's group, and Cy is invited to it. Either list wins elm.
+test "nobody outside a group can tell what its list says" {
+  set_time_limit(5m)
+  has_run = each(false, true)
+  two_worlds.run(with_server, worlds => {
+    (ann, bo, cy) = (enroll("ann"), enroll("bo"), enroll("cy"))
+    _ = (form_group([ann, bo]), form_group([cy]))
+    expect bo.delete("/group").status() == 204 and send_invitation(ann, "cy").status() == 201
+    expect put_suite("elm", 1).status() == 201 and put_suite("oak", 2).status() == 201
+    draw_lottery()
+    _ = worlds.secretly_either(
+      owner: ann,
+      outsiders: [staff(), coordinator(), bo, cy, anonymous()],
+      () => wish(ann, "oak elm"),
+      () => wish(ann, "", or_any: true),
+    )
+
+    expect wish(cy, "oak").status() == 200 and outcome(wish(bo, "oak")) == "404 no_group"
+    if has_run {
+      go_to(march(4))
+      expect put_suite("yew", 1).status() == 201 and choose(cy, "yew").status() == 200
+    }
+  })
+}
+
+// Ann's list wins oak before it comes to the accessible suite, and Bo's doesn't name that.
+test "a list that needs no approval doesn't show who is approved" {
+  set_time_limit(5m)
+  two_worlds.run(with_server, worlds => {
+    (ann, bo) = (enroll("ann"), enroll("bo"))
+    _ = (form_group([ann]), form_group([bo]))
+    expect send_invitation(ann, "bo").status() == 201
+    expect put_suite("ash", 1, accessible: true).status() == 201
+    for id in ["elm", "oak"] { expect put_suite(id, 1).status() == 201 }
+    draw_lottery()
+    _ = worlds.secretly(
+      owner: coordinator(),
+      outsiders: [staff(), ann, bo, anonymous()],
+      () => (coordinator().put("/approvals/ann", ""), coordinator().put("/approvals/bo", "")).1,
+    )
+
+    expect wish(ann, "oak ash").status() == 200 and wish(bo, "", or_any: true).status() == 200
+    go_to(march(4))
+    expect suites_of([ann, bo]) == "oak elm"
   })
 }
