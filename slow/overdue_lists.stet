@@ -3,7 +3,7 @@
 import exec
 import tasks
 import web
-import ./driver {
+import /test/driver {
   client, enroll, Group, leave_list, Lottery, Made, post, put_single, set_schedule, staff_token,
   start, stop, Wishes,
 }
