@@ -35,7 +35,7 @@ A list gives no reason for passing over a suite, but sizes and vacancies are pub
 - A list that has run, or whose group has a suite, can't be replaced or cleared even if the clock is set back: that gets 409 `turn_started`.
 - A list that names something that can't be an id gets 400, as a pick does.
 - A list names suites by id, so one that staff remove and enter again counts as it is at the turn. A list ends when its group's last member leaves.
-- While a list is due and its result isn't saved, requests about suites, groups, lists and invitations wait. So do changes to approvals and the schedule, and proposing or agreeing to a swap. They get a 5xx if the disk can't save anything. Other requests, such as replacing a token or declining a swap, don't wait.
+- While a list is due and its result isn't saved, requests about suites, groups, lists and invitations wait. So do changes to approvals and the schedule, and proposing a swap. They get a 5xx if the disk can't save anything. Other requests, such as replacing a token or declining a swap, don't wait.
 - Reads show only what's saved. A list that's sent just before the turn counts, and no write gets ahead of it, but until it's saved and its sender is answered, reads show things as they were without it.
 
 ### Settled by the owner

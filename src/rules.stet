@@ -303,9 +303,8 @@ fn lists_are_from_members(before: State, after: State, caller: Str, now: Moment)
 fn picks_are_in_turn(before: State, after: State, caller: Str, now: Moment) -> Bool {
   after.groups.all_changes(before.groups, (id, old_group, new_group) => {
     if new_group?.suite == old_group?.suite { return true }
-    if not turn_has_come(before, id, now) { return false }
-    if old_group?.list == :waiting { return is_won_by_list(before, after, id) }
-    before.memberships.get(caller)?.group == id and not has_closed(before, now)
+    by_hand = before.memberships.get(caller)?.group == id and not has_closed(before, now)
+    turn_has_come(before, id, now) and (by_hand or is_won_by_list(before, after, id))
   })
 }
 
@@ -317,7 +316,8 @@ fn is_won_by_list(before: State, after: State, group: Str) -> Bool {
   is_released = before.schedule is some(it) and starts >= it.accessible_cutoff
   is_wanted = list.suites.any(id => id == suite)
     or (list.or_any and before.suites.get(suite)?.accessible == false)
-  after.groups.get(group)?.list == :granted
+  before.groups.get(group)?.list == :waiting
+    and after.groups.get(group)?.list == :granted
     and is_wanted
     and (is_released or is_entitled(after, group))
 }
@@ -337,13 +337,16 @@ fn lists_run_once(before: State, after: State, now: Moment) -> Bool {
   })
 }
 
-// While one is due, nothing that its result depends on changes, except that lists take suites.
+// While one is due, nothing that its result depends on changes, except that lists take suites. A
+// swap only moves those who have suites.
 fn due_lists_go_first(before: State, after: State, now: Moment) -> Bool {
   [first] = before.groups.all_by(it => it.waiting).limit(1).keys() else return true
   if not turn_has_come(before, first, now) { return true }
   keeps_arrangements(before, after)
     and keeps_approvals(before, after)
-    and after.memberships.all_changes(before.memberships, (_, _, _) => false)
+    and after.memberships.all_changes(before.memberships, (student, _, _) => {
+      is_swapped(before, after, student)
+    })
     and after.groups.all_changes(before.groups, (_, old_group, new_group) => {
       old_group?.list == :waiting and new_group?.list is some(:granted | :unmet)
     })
@@ -462,7 +465,15 @@ fn all_groups_with_moves(before: State, after: State, rule: fn(Str) -> Bool) -> 
 }
 
 fn head_count(state: State, group: Str) -> Int { state.memberships.count_by(it => it.group, group) }
-fn holder_count(state: State, suite: Str) -> Int { state.groups.count_by(it => it.suite, suite) }
+
+fn holder_count(state: State, suite: Str) -> Int {
+  claim (result == 0) == state.has_no_holder(suite)
+  claim every group: Text {
+    if state.is_only_holder(group, suite) { result == 1 }
+  }
+
+  state.groups.count_by(it => it.suite, suite)
+}
 
 fn keeps_approvals(before: State, after: State) -> Bool {
   after.approvals.all_changes(before.approvals, (_, _, _) => false)

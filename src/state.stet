@@ -167,7 +167,19 @@ pub fn State.suite_of(self, student: Str) -> Text? {
   @group((try @memberships.get(student)).group).suite
 }
 
-pub fn State.is_vacant(self, suite: Str) -> Bool { @groups.count_by(it => it.suite, suite) == 0 }
+pub fn State.is_vacant(self, suite: Str) -> Bool {
+  claim result == @has_no_holder(suite)
+
+  @groups.count_by(it => it.suite, suite) == 0
+}
+
+pub spec fn State.has_no_holder(self, suite: Text) -> Bool {
+  every group: Text { @groups.row(group)?.suite != suite }
+}
+
+pub spec fn State.is_only_holder(self, group: Text, suite: Text) -> Bool {
+  every other: Text { (@groups.row(other)?.suite == suite) == (other == group) }
+}
 
 pub fn State.members_of(self, group: Str) -> List<Text> {
   @memberships.all_with_key(it => it.group, group).keys()

@@ -106,7 +106,7 @@ fn propose(student: Student, request: Request, proposal: Proposal) -> Response {
 // The last student's consent and everyone's move are one change. If the move is refused, that
 // consent isn't saved either, and can be given again later.
 fn agree(student: Student, request: Request, id: Str) -> Response {
-  turns.write(request, student.caller, (state, tx) => {
+  database.write(request, student.caller, (state, tx) => {
     http.json_of(200, give_consent(edit state, tx.user_id, id, tx.now))
   }) catch refusal {
     fail once_final(refusal, id)
@@ -128,6 +128,23 @@ pub fn give_consent(edit state: State, student: Str, id: Str, now: Moment) -> Sw
     state.swaps.row(id) is some(saved)
       and saved.agreed.has(student)
       and (saved.status is :done) == is_last_to_agree(old state, student, id)
+  }
+
+  // The rest is for the proofs of the rules.
+  claim if succeeds { only_supersedes(old state, state, except: id) }
+  claim if succeeds {
+    (old state).swaps.row(id) is some(was)
+      and state.swaps.row(id) is some(saved)
+      and saved.moves == was.moves
+      and saved.round == was.round
+      and saved.agreed.all(it => it == student or was.agreed.has(it))
+      and if saved.status is :done {
+        moves_nobody_else(old state, state, saved.moves) and every move in saved.moves {
+          saved.agreed.has(move.student) and has_moved(old state, state, move, id)
+        }
+      } else {
+        identical(state.memberships, (old state).memberships)
+      }
   }
 
   var swap = swap_for(state, student, id)
@@ -265,6 +282,7 @@ spec fn is_fairly_held(state: State, suite: Text, now: Moment) -> Bool {
 
 // What a student agreed to from their old suite mustn't go ahead, even if they later move back.
 fn supersede_agreements(edit state: State, moves: [Move]) {
+  claim only_supersedes(old state, state, except: none)
   claim every id: Text {
     if (old state).swaps.row(id)?.status != :open {
       state.swaps.row(id) == (old state).swaps.row(id)
@@ -279,6 +297,16 @@ fn supersede_agreements(edit state: State, moves: [Move]) {
         state.swaps.put(id, Swap { ..swap, status: :superseded })
       }
     }
+  }
+}
+
+spec fn only_supersedes(before: State, after: State, except: Text?) -> Bool {
+  every id: Text {
+    id == except
+      or after.swaps.row(id) == before.swaps.row(id)
+      or (before.swaps.row(id) is some(was)
+        and before.is_open(was)
+        and after.swaps.row(id) == Swap { ..was, status: :superseded })
   }
 }
 
