@@ -113,6 +113,25 @@ proof fn same_members(a: State, b: State, group: Text) {
   same_members_sorted(a.members_of(group), b.members_of(group), (x, y) => x < y)
 }
 
+// Other groups' lists may say anything, and be set by anyone. An official is in no group.
+pub fn no_read_shows_other_lists(
+  a: State,
+  b: State,
+  caller: Str,
+  get: Get,
+  now: Moment,
+) -> ProofOnly<Bool> fails nothing {
+  proved require a.differs_only_in_wish_lists(b)
+  proved require if a.memberships.row(caller) is some(own) {
+    a.wish_lists.row(own.group) == b.wish_lists.row(own.group)
+  }
+
+  claim result
+
+  (in_a, in_b) = (outcome_of(a, caller, get, now), outcome_of(b, caller, get, now))
+  proof_only(identical(in_a, in_b))
+}
+
 fn try_pick(edit state: State, student: Str, suite: Str, now: Moment) -> Outcome {
   group = picks.take_suite(edit state, student, suite, now) catch refusal {
     return :refused(refusal)

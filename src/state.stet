@@ -244,3 +244,7 @@ pub spec fn State.differs_only_in_approvals(self, other: State) -> Bool {
 pub spec fn State.differs_only_in_memberships(self, other: State) -> Bool {
   identical(self, State { ..other, memberships: @memberships })
 }
+
+pub spec fn State.differs_only_in_wish_lists(self, other: State) -> Bool {
+  identical(self, State { ..other, wish_lists: @wish_lists })
+}
