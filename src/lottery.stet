@@ -10,7 +10,10 @@ import ./state { database, State }
 
 pub fn add_routes(edit router: http.Router<Text>) {
   router.read("GET /lottery", show)
-  router.write("POST /lottery", draw)
+
+  // If every group has a list, the largest draw takes about a second, which is all that a change
+  // usually gets.
+  router.with(http.Options { cpu: 5s }, group => { group.write("POST /lottery", draw) })
 }
 
 pub data LotteryView is Json { turns: Int }

@@ -17,7 +17,7 @@ pub fn add_routes(edit router: http.Router<Text>) {
   router.write("POST /me/token", replace_own_token)
 }
 
-// The lottery is drawn in one change, which has to end within about a second.
+// The lottery is drawn in one change, which holds up every other write.
 const max_students = 50_000
 
 data NewStudent is Json { id: Id, name: Name }
