@@ -4,8 +4,8 @@ import json { Json }
 import tasks
 import web
 import ./driver {
-  client, enroll, Group, leave_list, Lottery, Made, Move, post, put, set_schedule, staff_token,
-  start, stop, student_id, suite_id, Swap,
+  client, enroll, Group, Lottery, Made, Move, post, put, set_schedule, staff_token, start, stop,
+  student_id, suite_id, Swap,
 }
 
 const students = 50_000
@@ -14,15 +14,10 @@ const movers = 2 * beds
 
 data Swaps is Json { items: List<Swap>, next: Text? }
 
-// Every student is in a group of their own, with a list for the draw to put in order.
+// Every student is in a group of their own.
 fn largest_lottery() {
   var server = start("lottery")
-  _ = tasks.map_index(students, max_tasks: 64, i => {
-    token = enroll(i)
-    _ = post<Made>(token, "/group")
-    leave_list(token, [])
-  })
-
+  _ = tasks.map_index(students, max_tasks: 64, i => post<Made>(enroll(i), "/group"))
   one_more = web.Request {
     method: "POST",
     body: :bytes("application/json", `{"id":"a","name":"A"}`),
