@@ -152,6 +152,7 @@ test "a list that needs no approval doesn't show who is approved" {
   set_time_limit(5m)
   two_worlds.run(with_server, worlds => {
     (ann, bo) = (enroll("ann"), enroll("bo"))
+    show_a_list(ann)
     _ = (form_group([ann]), form_group([bo]))
     expect send_invitation(ann, "bo").status() == 201
     expect put_suite("ash", 1, accessible: true).status() == 201
