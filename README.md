@@ -1,6 +1,6 @@
 # Group Room Draw
 
-An HTTP service for a college housing lottery. Students form groups by consent, pick suites in turn, and trade places by all-or-nothing swaps. SPEC.md has the brief, and NOTES.md the rules and what the owner has settled.
+An HTTP service for a college housing lottery. Students form groups by consent, pick suites in turn, by hand or from a ranked list, and trade places by all-or-nothing swaps. SPEC.md has the brief, and NOTES.md the rules and what the owner has settled.
 
 ## Running it
 
@@ -18,10 +18,23 @@ Each setting is a list of `name:token` pairs with commas between. Use long rando
 1. **Staff** enroll the students, enter the suites and set the schedule. **The coordinator** approves students who need an accessible room.
 2. **Students form groups.** Someone who wants to live alone starts a group of one. Any member may invite, or pick, for the group. An invitation ends after 72 hours, or when its sender leaves, or when the group gets a number or a suite. From `groups_due` until the draw, nobody can start or join a group.
 3. **Staff draw the lottery,** once, between `groups_due` and `picking_opens`. Each group gets a number, whatever its size, and every order is equally likely. It can then lose members but not gain any.
-4. **Groups pick.** Number 1's turn starts at `picking_opens`, and another starts every `turn_seconds`. A group that misses its turn can pick at any time until `closes`, but later groups don't wait for it. Students who are left over, or whose group fits no suite, can form new groups, which may all pick once the last turn is over.
+4. **Groups pick,** by hand or from a list (below). Number 1's turn starts at `picking_opens`, and another starts every `turn_seconds`. A group that misses its turn can pick at any time until `closes`, but later groups don't wait for it. Students who are left over, or whose group fits no suite, can form new groups, which may all pick once the last turn is over.
 5. **Students swap,** from `swaps_open` until `closes`. A proposal says who moves from where to where, and counts as its proposer's consent. Everyone moves when the last of them agrees, and becomes a member of the group in their new suite. Until then, any of them can decline it. A swap that's still open at `closes` has expired for good, even if staff then extend `closes`.
 
 Until `accessible_cutoff`, a pick or a swap is refused if it would give an accessible suite to a group with no approved member.
+
+## Lists
+A group needn't be online at its turn. Until that starts, before or after the draw, any member can leave a list of up to 50 suites, best first, which replaces the group's last one:
+
+    curl -X PUT 127.0.0.1:8080/group/wishes -H 'Authorization: Bearer TOKEN' --json '{"suites": ["oak", "elm"], "or_any": false}'
+
+It may name any existing suite, and holds none. `[]` with `false` clears it. Refusals come in this order: 400 for a missing field, a repeated suite or more than 50, then 404 `no_group`, 409 `turn_started` and 404 `no_suite`.
+
+The list runs once, when the turn starts. The group takes the first listed suite that it could pick by hand at that moment. Failing that, with `or_any`, it takes the first vacant suite by id that it fills exactly and that isn't accessible. If it gets nothing, it can still pick by hand. Late groups' lists run in the order that those groups were started.
+
+The reply, and `GET /group/wishes`, give `{"suites", "or_any", "set_by", "status"}`. The status is `none` if there's no list, `waiting` until it runs, and then `granted` or `unmet` for good. The list stays with the group as members come and go, and only current members can read it. Staff see just the status, as `"wishes"` in `GET /groups`. NOTES.md says what someone can work out from a result.
+
+Once a turn has started, requests that could affect or show its list's result wait until that's saved. If the server was down, overdue lists run in turn order when it's back, each judged as of its own turn's start. The most that there can be, 50,000, took about 10 seconds on four cores.
 
 ## Routes
 | Who | Route | Body, or what it does |
@@ -33,7 +46,7 @@ Until `accessible_cutoff`, a pick or a swap is refused if it would give an acces
 | | `PUT /suites/:id`, `DELETE /suites/:id` | `{"name", "beds", "accessible"}` for a PUT |
 | | `PUT /schedule` | `{"groups_due", "picking_opens", "turn_seconds", "swaps_open", "closes", "accessible_cutoff"}`, with times like `"2027-04-05T09:00:00Z"` |
 | | `POST /lottery` | Draws it |
-| | `GET /groups` | Every group's members, number and suite |
+| | `GET /groups` | Every group's members, number and suite, and its list's status |
 | Coordinator | `GET /approvals` | |
 | | `PUT /approvals/:student`, `DELETE /approvals/:student` | Gives or withdraws one |
 | Student | `GET /me`, `POST /me/token` | Shows who you are, or replaces your token |
@@ -42,6 +55,7 @@ Until `accessible_cutoff`, a pick or a swap is refused if it would give an acces
 | | `GET /group/invitations`, `DELETE /group/invitations/:student` | Lists or withdraws your group's invitations |
 | | `GET /invitations`, `POST /invitations/:group/accept` or `/decline` | Those that were sent to you |
 | | `POST /group/pick` | `{"suite"}` |
+| | `PUT /group/wishes`, `GET /group/wishes` | `{"suites", "or_any"}` for a PUT |
 | | `POST /swaps` | `{"moves": [{"student", "from", "to"}, …]}`, where `from` and `to` are suites |
 | | `GET /swaps`, `GET /swaps/:id`, `POST /swaps/:id/agree` or `/decline` | Those that you're in |
 
@@ -58,7 +72,10 @@ These are proved of every change that any route saves (src/rules.stet), taking t
 - The lottery is drawn between `groups_due` and `picking_opens`, and numbers all of the groups from 1, with no gaps or ties.
 - A group's number doesn't change after the draw, and there's no second draw. A group lasts until it's empty, and one with a number gains members only by a swap.
 - After the draw, turns move only while the old and the new `picking_opens` are both to come, and every turn ends by `swaps_open`.
-- A group picks at a member's request, between the start of its turn and the close. It takes one vacant suite, fills it exactly, and keeps it. From then on the suite's details and the group's size stay the same.
+- A group gets a suite only at a member's request, between the start of its turn and the close, or from its own list, once its turn has started. It takes one vacant suite, fills it exactly, and keeps it. From then on the suite's details and the group's size stay the same.
+- Only a member changes a group's list, in their own name, and before its turn starts. Otherwise it's removed only with its group, by a member's request.
+- A list becomes `granted` or `unmet` only once its turn has started, and stays so. It's `granted` exactly when it gets a suite. That's one that it names, or with `or_any` one that isn't accessible. An accessible one takes an approved member if the turn started before the cutoff, however late the list runs.
+- While the first list in line is due, the suites, the approvals and the schedule don't change, nobody joins or leaves a group except by a swap, and only lists take suites.
 - Before the cutoff, each accessible suite that's picked, or that a swap touches, has an approved resident afterward.
 - Only you can add your consent to a swap, its moves never change, and it never changes again once it's done, declined or superseded.
 - A swap is marked done only in the swap period, with every mover's consent, and with each of them moved as it says. Nothing else moves anyone into or out of a suite that's taken.
@@ -73,22 +90,27 @@ The proofs below are about the functions that the handlers call, and about calls
 
 **Picks and consents take effect** (src/picks.stet, src/swaps.stet). A pick is accepted exactly when it meets the rules above, and gets the suite that it asked for. A consent is accepted exactly when the swap is open and in its period, the student lives where it says, and they stay within their limit of 10 open swaps. The one exception is `suite_reserved`, below. A consent that's accepted is saved, and carries out the swap exactly when it's the last.
 
+**A list gets its best suite** (src/turns.stet). If the group could pick any of the listed suites when the list runs, judged at its turn's start, it gets the first of those. No list that's waiting has a lower number than the one that's taken to run next, and a late group's comes after every number.
+
 **A swap's status is given as `expired` exactly when its expiry is in the data** (src/swaps.stet), whatever the clock says.
 
 **Privacy** (src/privacy.stet), for one reply at a time, and leaving aside how long it takes. NOTES.md says what can still be worked out.
 - No GET's reply or refusal depends on who is approved, but for the coordinator's `GET /approvals`.
 - Approvals decide only whether a pick succeeds. One that would be refused anyway tells nothing, and one that succeeds doesn't show or save who is approved.
 - For a consent to a swap, approvals decide only whether it gets one fixed refusal, `suite_reserved`. Only the last consent can get that.
+- No GET's reply or refusal depends on the suites, `or_any` or author of a list, unless the caller is in its group.
 - A student's GETs don't depend on which groups the people outside their own are in. The exception is `GET /invitations`, which shows an inviting group's members, and is proved to list only groups that have invited the student and have no suite.
 
 ## What's only tested
 - Sign-in, which gives each caller their id and role, and which roles may read what.
 - That the lottery's route gives out the shuffled numbers. Over 120 draws, each order of three groups comes about as often.
 - That fair requests other than picks and consents succeed, against a plain model.
+- Of lists: that one is saved as it was sent, that `or_any` finds the first suite by id if there is one, and that late groups' lists run in the order that they were started.
+- That lists run on time and after an outage, and that reads and refusals wait until their results are saved. The scenes include 2,000 overdue lists, a slow or full disk, a power failure and a clock that's set back. slow/overdue_lists.stet runs 50,000 through the built server, and isn't part of the gate.
 - That a student's request means what it says. The rules show that only your own request adds you to a group or gives your consent, but not that it was an accept or an agree, and not a decline.
-- The rest of privacy: that no other write shows an approval, that a swap saves no trace of one, that no write tells a student where another lives, and that no reply says which suite another group has. Five scenes each run with two different secrets, and outsiders have to get the same bytes from every route.
+- The rest of privacy: that no other write shows an approval, that a swap saves no trace of one, that no write tells a student where another lives, that no write shows another group's list, and that no reply says which suite another group has. Seven scenes each run with two different secrets, and outsiders have to get the same bytes from every route.
 - That a swap, or a group's list of invitations, is shown only to its own students, and that only they can decline the swap.
 - That an expiry is saved when `closes` comes (src/expiry.stet), and that reads and `swap_ended` refusals wait for it. The scenes include a slow disk, a power failure and a clock that's set back.
 - The other ways that invitations and swaps end, and the limits, including that an ended invitation frees its place, that an expired swap doesn't count as open, that long replies aren't kept for retries, and that a caller has 10,000 keys.
 - What survives crashes, a full disk and overlapping requests. test/largest.stet runs the largest lottery and the largest swap through the built server, and test/many_expired.stet extends `closes` after 100 MB of swaps have expired.
-- That a swap can still be declined, a token replaced and `closes` extended, when memory is too full to enroll a student (test/full_memory.stet).
+- That a swap can still be declined, a token replaced, `closes` extended and lists run, when memory is too full to enroll a student (test/full_memory.stet).

@@ -1,5 +1,6 @@
 // Has the built server come back to the most lists that there can be, each as long as it may be.
 // They're late groups', whose turns all start together, since a script can't move the clock.
+// It's too slow for the gate. Build it, and run it as test/driver.stet says, with PORT set too.
 import exec
 import tasks
 import web

@@ -1,5 +1,6 @@
-// Proves that replies don't give away who is approved, or where another student lives. Each proof
-// compares the replies from two states that differ only in the secret. Nothing runs this code.
+// Proves that replies don't give away who is approved, where another student lives, or another
+// group's list. Each proof compares the replies from two states that differ only in the secret.
+// Nothing runs this code.
 import error
 import server/http { Response }
 import ./groups
