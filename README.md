@@ -34,7 +34,7 @@ The list runs once, when the turn starts. The group takes the first listed suite
 
 The reply, and `GET /group/wishes`, give `{"suites", "or_any", "set_by", "status"}`. The status is `none` if there's no list, `waiting` until it runs, and then `granted` or `unmet` for good. The list stays with the group as members come and go, and only current members can read it. Staff see just the status, as `"wishes"` in `GET /groups`. NOTES.md says what someone can work out from a result.
 
-Once a turn has started, requests that could affect or show its list's result wait until that's saved. If the server was down, overdue lists run in turn order when it's back, each judged as of its own turn's start. The most that there can be, 50,000, took about 10 seconds on four cores.
+Once a turn has started, requests that could affect or show its list's result wait until that's saved. If the server was down, overdue lists run in turn order when it's back, each judged as of its own turn's start. The most that there can be, 50,000, took 10 to 15 seconds on four cores.
 
 ## Routes
 | Who | Route | Body, or what it does |
@@ -106,7 +106,7 @@ The proofs below are about the functions that the handlers call, and about calls
 - That the lottery's route gives out the shuffled numbers. Over 120 draws, each order of three groups comes about as often.
 - That fair requests other than picks and consents succeed, against a plain model.
 - Of lists: that one is saved as it was sent, that `or_any` finds the first suite by id if there is one, and that late groups' lists run in the order that they were started.
-- That lists run on time and after an outage, and that reads and refusals wait until their results are saved. The scenes include 2,000 overdue lists, a slow or full disk, a power failure and a clock that's set back. slow/overdue_lists.stet runs 50,000 through the built server, and isn't part of the gate.
+- That lists run on time and after an outage, and that reads and refusals wait until their results are saved. The scenes include 2,000 overdue lists, a slow or full disk, a power failure and a clock that's set back. The scripts in slow/, which the gate leaves out, have the built server draw and run 50,000.
 - That a student's request means what it says. The rules show that only your own request adds you to a group or gives your consent, but not that it was an accept or an agree, and not a decline.
 - The rest of privacy: that no other write shows an approval, that a swap saves no trace of one, that no write tells a student where another lives, that no write shows another group's list, and that no reply says which suite another group has. Seven scenes each run with two different secrets, and outsiders have to get the same bytes from every route.
 - That a swap, or a group's list of invitations, is shown only to its own students, and that only they can decline the swap.
