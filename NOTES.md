@@ -1,7 +1,7 @@
 # Notes
 
 ## Open questions about the spec
-None.
+- **Is it right that `GET /group/suites` offers accessible suites to every group that fits them, even before the cutoff?** The ticket asks for the suites that a group could pick, and until the cutoff that depends on approvals. Following it there would let any member, or staff with a student's token, read an approval just by looking, which breaks rule 6. Hiding those suites from everyone would break rule 17 for the students who need them. So the route ignores approvals, and a group with no approved member may be offered a suite whose pick gets 409 `suite_reserved`. An exact answer would take a change to rule 6.
 
 ## Rules that must always hold
 1. I'm never put in a group unless I agreed to it.
@@ -20,6 +20,9 @@ None.
 14. My group gets a suite only by a member's pick, or from a list that someone set while they were a member.
 15. Our list gets us its best suite that we could have picked when our turn started, however requests overlap and whether or not the server was up.
 16. Nobody outside my group can read or change our list.
+17. Every suite that my group could pick is in `GET /group/suites`, on one page or another.
+18. We're never offered a suite that's taken, or that we wouldn't fill exactly.
+19. Looking at what we're offered changes nothing, and holds no suite.
 
 ## Other rules
 
@@ -36,7 +39,10 @@ A list gives no reason for passing over a suite, but sizes and vacancies are pub
 - A list that names something that can't be an id gets 400, as a pick does.
 - A list names suites by id, so one that staff remove and enter again counts as it is at the turn. A list ends when its group's last member leaves.
 - While a list is due and its result isn't saved, requests about suites, groups, lists and invitations wait. So do changes to approvals and the schedule, and proposing a swap. They get a 5xx if the disk can't save anything. Other requests, such as replacing a token or declining a swap, don't wait.
-- Reads show only what's saved. A list that's sent just before the turn counts, and no write gets ahead of it, but until it's saved and its sender is answered, reads show things as they were without it.
+
+### The suites that a group is offered
+- Each page goes by the group, the suites and the time as they are when it's answered. So a request that waits for a due list until `closes` gets no items.
+- A bad `?limit=` gets 400 before 404 `no_group`.
 
 ### Settled by the owner
 - **A swap needs the consent of everyone who moves.** Suitemates who stay aren't asked.
@@ -45,6 +51,8 @@ A list gives no reason for passing over a suite, but sizes and vacancies are pub
 - **Vacancies show at once.** Someone who knows when a group picked can watch `GET /suites` and work out where it lives. A student whom a late group has invited does know, since the invitation ends at that moment. If the suite is accessible, they also learn that a member is approved.
 - **Staff are trusted with students' tokens.** A student can replace theirs with one that staff haven't seen, but staff can replace it again. With it they could agree in the student's name, or try to pick an accessible suite and so learn whether the student is approved.
 - **A student gets a place in a suite, and not a bed by name.** Its residents share out the rooms, since giving out the accessible one would show who is approved.
+- **Someone who swaps into a group may read its list.** What they can work out from it is under "What someone can work out from a list's result".
+- **A list that's sent just before the turn needn't show in reads until it's saved.** It counts, and no write gets ahead of it, but until it's saved and its sender is answered, reads show things as they were without it.
 - **One data folder holds one draw.** The next spring's starts with a new folder.
 
 ### The rest
