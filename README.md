@@ -23,6 +23,11 @@ Each setting is a list of `name:token` pairs with commas between. Use long rando
 
 Until `accessible_cutoff`, a pick or a swap is refused if it would give an accessible suite to a group with no approved member.
 
+## A group's choices
+`GET /group/suites` gives a member the vacant suites that their group, as it is now, fills exactly. Its items, their order and its pages are as in `GET /suites`, and every page but the last is full. It works before or after the draw, with or without a schedule, and holds no suite. One that's on a waiting list is offered until it's taken. A group that has a suite gets no items, and from `closes` on, so does every group. A student with no group gets 404 `no_group`.
+
+**Accessible suites are offered whoever is approved,** since leaving them out would show who is. So until the cutoff, picking one that's offered can still get 409 `suite_reserved`.
+
 ## Lists
 A group needn't be online at its turn. Until that starts, before or after the draw, any member can leave a list of up to 50 suites, best first, which replaces the group's last one:
 
@@ -54,6 +59,7 @@ Once a turn has started, requests that could affect or show its list's result wa
 | | `POST /group/invitations` | `{"student"}` |
 | | `GET /group/invitations`, `DELETE /group/invitations/:student` | Lists or withdraws your group's invitations |
 | | `GET /invitations`, `POST /invitations/:group/accept` or `/decline` | Those that were sent to you |
+| | `GET /group/suites` | The suites that your group could pick |
 | | `POST /group/pick` | `{"suite"}` |
 | | `PUT /group/wishes`, `GET /group/wishes` | `{"suites", "or_any"}` for a PUT |
 | | `POST /swaps` | `{"moves": [{"student", "from", "to"}, …]}`, where `from` and `to` are suites |

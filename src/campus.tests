@@ -97,6 +97,18 @@ pub fn choose(member: TestClient, suite: Str) -> Reply {
   member.post("/group/pick", json.object().put("suite", suite).finish())
 }
 
+// The ids on a page of suites, with spaces between them.
+pub fn suite_ids(page: Reply) -> Text {
+  List.filled_by(Size(page.int_at("items.size")), i => page.text_at("items.{i}.id")).join(" ")
+}
+
+// The suites that the student's group is offered, which have to fit on one page.
+pub fn choices(student: TestClient) -> Text {
+  page = student.get("/group/suites")
+  expect page.json_at("next") == "null"
+  suite_ids(page)
+}
+
 // Sends a list whose suites have spaces between them.
 pub fn wish(member: TestClient, suites: Str, or_any: Bool = false) -> Reply {
   body = json.object().put("suites", suites.words().map(id => copy id)).put("or_any", or_any)

@@ -28,6 +28,7 @@ const routes: [(Str, List<Role>)] = [
   ("POST /group", [:student]),
   ("GET /group", [:student]),
   ("DELETE /group", [:student]),
+  ("GET /group/suites", [:student]),
   ("POST /group/pick", [:student]),
   ("GET /group/wishes", [:student]),
   ("PUT /group/wishes", [:student]),

@@ -25,6 +25,7 @@ pub type Get =
   | me
   | own_group
   | own_list
+  | own_choices(Wanted)
   | sent_invitations(Wanted)
   | received_invitations(Wanted)
   | swaps(Wanted)
@@ -42,6 +43,7 @@ fn reply_to(state: State, caller: Str, get: Get, now: Moment) -> Response {
     :me => http.json_of(200, students.view(state, caller))
     :own_group => http.json_of(200, groups.own_view(state, caller))
     :own_list => http.json_of(200, wishes.own_view(state, caller))
+    :own_choices(wanted) => http.json_of(200, suites.choices_page(state, caller, wanted, now))
     :sent_invitations(wanted) =>
       http.json_of(200, invitations.sent_page(state, caller, wanted, now))
     :received_invitations(wanted) =>

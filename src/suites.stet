@@ -1,15 +1,17 @@
-// Staff enter the suites, and everyone can look through them.
+// Staff enter the suites, and everyone can look through them. A group can ask for just its choices.
 import error
 import json { Json }
 import server/http { Request, Response, SignedIn }
 import server/verbs { Verbs }
-import ./access { Staff }
+import ./access { Staff, Student }
+import ./groups { group_of }
 import ./paging { Listing, listing, Wanted }
 import ./state { Beds, Id, Name, State, Suite }
 import ./turns
 
 pub fn add_routes(edit router: http.Router<Text>) {
   router.read("GET /suites", list)
+  router.read("GET /group/suites", list_choices)
   router.write("PUT /suites/:id", enter)
   router.write("DELETE /suites/:id", remove)
 }
@@ -34,6 +36,29 @@ fn list(_: SignedIn<Text>, request: Request, wanted: Wanted) -> Listing<SuiteVie
 
 pub fn page(state: State, wanted: Wanted) -> Listing<SuiteView> {
   listing(state.suites.all().page(wanted.from, wanted.limit, (id, suite) => view(state, id, suite)))
+}
+
+fn list_choices(student: Student, request: Request, wanted: Wanted) -> Listing<SuiteView> {
+  turns.read_with_time(request, (state, now) => choices_page(state, student.caller.id, wanted, now))
+}
+
+// This doesn't ask whether the group may have an accessible suite, or looking would be a way to ask
+// who is approved.
+pub fn choices_page(state: State, student: Str, wanted: Wanted, now: Moment) -> Listing<SuiteView> {
+  beds = beds_to_fill(state, student, now) else return Listing { items: [], next: none }
+  listing(state.suites.all().page(wanted.from, wanted.limit, (id, suite) => {
+    if is_choice(state, id, suite, beds) { view(state, id, suite) } else { none }
+  }))
+}
+
+// Returns none if the student's group has nothing left to pick.
+fn beds_to_fill(state: State, student: Str, now: Moment) -> Int? {
+  (id, group) = group_of(state, student)
+  if group.suite is not none or state.is_closed(now) { none } else { state.size_of(id) }
+}
+
+fn is_choice(state: State, id: Str, suite: Suite, beds: Int) -> Bool {
+  suite.beds == beds and state.is_vacant(id)
 }
 
 fn enter(staff: Staff, request: Request, id: Id, body: SuiteBody) -> Response {

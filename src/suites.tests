@@ -1,5 +1,11 @@
-import server/scenarios { anonymous, kill, start }
-import ./campus { bearer, coordinator, enroll, outcome, put_suite, staff, with_server }
+import tasks
+import server/scenarios { TestClient, anonymous, kill, set_disk_fault, start }
+import ./campus {
+  bearer, choices, choose, coordinator, draw_lottery, enroll, form_group, go_to, join, march,
+  outcome, put_schedule, put_suite, send_invitation, staff, suite_ids, usual_schedule, wish,
+  with_server,
+}
+import ./schedule { Schedule }
 
 with scenarios
 
@@ -38,5 +44,164 @@ test "a student sees the suites that staff haven't removed" {
 
     listed = enroll("ann").get("/suites")
     expect listed.int_at("items.size") == 1 and listed.text_at("items.0.name") == "Suite oak"
+  })
+}
+
+// ## The suites that a group is offered
+
+fn enter_suites() {
+  for id in ["elm", "oak", "yew"] { expect put_suite(id, 1).status() == 201 }
+  for id in ["birch", "fir"] { expect put_suite(id, 2).status() == 201 }
+}
+
+// Draws the lottery for three groups of one, and returns them in their order.
+fn three_in_line() -> (TestClient, TestClient, TestClient) {
+  enter_suites()
+  students = [enroll("a"), enroll("b"), enroll("c")]
+  for student in students { _ = form_group([student]) }
+  draw_lottery()
+  [ann, bo, cy] = students.sorted_by(it => it.get("/group").int_at("number")) else panic("three")
+  (ann, bo, cy)
+}
+
+test "a group's choices follow its size, with no schedule" {
+  with_server(() => {
+    enter_suites()
+    (dee, eve, flo) = (enroll("dee"), enroll("eve"), enroll("flo"))
+    expect outcome(dee.get("/group/suites")) == "404 no_group"
+    expect dee.get("/group/suites?limit=0").status() == 400
+
+    group = form_group([dee])
+    for id in ["eve", "flo"] { expect send_invitation(dee, id).status() == 201 }
+    expect choices(dee) == "elm oak yew"
+    expect outcome(eve.get("/group/suites")) == "404 no_group"
+
+    expect join(eve, group).status() == 200
+    for student in [dee, eve] { expect choices(student) == "birch fir" }
+    expect join(flo, group).status() == 200
+    for student in [dee, eve, flo] {
+      expect student.get("/group/suites").body == `{"items":[],"next":null}`
+    }
+
+    expect flo.delete("/group").status() == 204
+    expect choices(dee) == "birch fir"
+    for official in [staff(), coordinator()] {
+      expect outcome(official.get("/group/suites")) == "403 wrong_role"
+    }
+  })
+}
+
+test "a group sees its choices before its turn, and none once it has a suite" {
+  with_server(() => {
+    (ann, bo, cy) = three_in_line()
+    for student in [ann, bo, cy] { expect choices(student) == "elm oak yew" }
+    go_to(march(3))
+    expect choose(ann, "oak").status() == 200
+    expect choices(ann) == "" and choices(bo) == "elm yew"
+    expect outcome(choose(bo, "elm")) == "409 not_your_turn"
+    expect suite_ids(bo.get("/suites")) == "birch elm fir oak yew"
+  })
+}
+
+test "a suite that's on a waiting list is offered until that list takes it" {
+  has_outage = each(false, true)
+  with_server(() => {
+    (_, bo, cy) = three_in_line()
+    expect wish(bo, "yew").status() == 200
+    if has_outage {
+      kill()
+      go_to(march(3) + 15m)
+      start([])
+    } else {
+      go_to(march(3) + 5m)
+      expect choices(cy) == "elm oak yew"
+      go_to(march(3) + 10m)
+    }
+
+    expect choices(cy) == "elm oak" and choices(bo) == ""
+  })
+}
+
+test "a group's choices follow staff's changes, and look as they do in GET /suites" {
+  with_server(() => {
+    (ann, _, _) = three_in_line()
+    expect put_suite("fir", 1).status() == 200
+    expect staff().delete("/suites/elm").status() == 204
+    expect choices(ann) == "fir oak yew"
+
+    (offered, listed) = (ann.get("/group/suites"), ann.get("/suites"))
+    expect suite_ids(listed) == "birch fir oak yew"
+    for i in 0..3 {
+      expect offered.json_at("items.{i}") == listed.json_at("items.{i + 1}")
+    }
+  })
+}
+
+test "after the cutoff, an accessible suite is offered like any other" {
+  with_server(() => {
+    (ann, _, _) = three_in_line()
+    go_to(march(6))
+    expect put_suite("ash", 1, accessible: true).status() == 201
+    expect choices(ann) == "ash elm oak yew"
+  })
+}
+
+test "before the cutoff, an accessible suite is offered whoever is approved" {
+  is_approved = each(false, true)
+  with_server(() => {
+    (ann, _, _) = three_in_line()
+    expect put_suite("ash", 1, accessible: true).status() == 201
+    if is_approved {
+      expect coordinator().put("/approvals/{ann.name}", "").status() == 204
+    }
+
+    go_to(march(3))
+    expect choices(ann) == "ash elm oak yew"
+    expect outcome(choose(ann, "ash")) == if is_approved { "200" } else { "409 suite_reserved" }
+  })
+}
+
+test "nobody is offered a suite from closes on, unless staff extend it" {
+  with_server(() => {
+    (ann, _, _) = three_in_line()
+    dee = enroll("dee")
+    _ = form_group([dee])
+    expect choices(dee) == "elm oak yew"
+    go_to(march(9) - 1s)
+    expect choices(ann) == "elm oak yew"
+    go_to(march(9))
+    for student in [ann, dee] { expect choices(student) == "" }
+    expect put_schedule(Schedule { ..usual_schedule(), closes: march(10) }).status() == 200
+    for student in [ann, dee] { expect choices(student) == "elm oak yew" }
+  })
+}
+
+test "a request that waits for a list until closes is offered nothing" {
+  with_server(() => {
+    (_, bo, cy) = three_in_line()
+    expect wish(bo, "yew").status() == 200
+    set_disk_fault(:slow(3s))
+    go_to(march(9) - 1s)
+    expect choices(cy) == ""
+  })
+}
+
+test "pages of choices are full, however far apart the suites are" {
+  set_time_limit(5m)
+  is_removed = each(false, true)
+  with_server(() => {
+    _ = tasks.map_index(2_000, max_tasks: 50, i => {
+      beds = if i + 1 is 1 | 700 | 1_400 | 1_900 { 1 } else { 2 }
+      expect put_suite("s{(i + 1).zero_pad(4)}", beds).status() == 201
+    })
+
+    dee = enroll("dee")
+    _ = form_group([dee])
+    first = dee.get("/group/suites?limit=2")
+    expect suite_ids(first) == "s0001 s0700"
+    if is_removed { expect staff().delete("/suites/s0700").status() == 204 }
+    last = dee.get("/group/suites?limit=2&from={first.text_at("next")}")
+    expect suite_ids(last) == "s1400 s1900" and last.json_at("next") == "null"
+    expect dee.get("/group/suites?limit=0").status() == 400
   })
 }

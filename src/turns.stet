@@ -35,6 +35,16 @@ pub fn read<T: Copy + Owned>(
   saved_state.read(request, once_none_is_due(), view)
 }
 
+// `read`, for a reply that depends on the time too. That's taken after the wait, which may be long.
+pub fn read_with_time<T: Copy + Owned>(
+  request: Request,
+  view: pure fn(State, Moment) -> T fails error.Error allowing marks.Rows,
+) -> T {
+  saved = once_none_is_due()
+  now = Clock.now()
+  saved_state.read(request, saved, state => view(state, now))
+}
+
 // `database.write`, for a change that could affect a list's result, or depend on it. Only the
 // change itself can tell that no list is due, since a turn may start while it's in line.
 pub fn write(
