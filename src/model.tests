@@ -4,8 +4,8 @@ import json
 import random
 import server/scenarios { Reply, kill, start }
 import ./campus {
-  choose, consent, coordinator, enroll, go_to, join, march, offer, put_schedule, put_suite,
-  send_invitation, staff, usual_schedule, wish, with_server,
+  choose, consent, coordinator, enroll, go_to, join, march, offer, put_schedule, put_suite, outcome,
+  send_invitation, staff, suite_ids, usual_schedule, wish, with_server,
 }
 import ./schedule { Schedule }
 
@@ -203,6 +203,14 @@ fn Model.decline(edit self, student: Int, at: Int) -> Bool {
   true
 }
 
+// What the student could pick if their turn had come, and if they were approved, which is a secret.
+fn Model.choices(self, student: Int) -> List<Suite> {
+  Suite.all.filter(suite => {
+    var trial = Model { ..self, now: max(@now, march(4)), turns: 0, approved: [student] }
+    trial.pick(student, suite)
+  })
+}
+
 // The first few of these students each take the next one's place, as the model has it.
 fn Model.ring(self, students: [Int]) -> List<Leg> {
   homes = students.map(it => @home(it) else Suite.ash)
@@ -307,6 +315,24 @@ fn expect_same_lists(model: Model, clients: [scenarios.TestClient]) {
   }
 }
 
+fn expect_same_choices(model: Model, clients: [scenarios.TestClient], student: Int, limit: Size) {
+  path = "/group/suites?limit={limit}"
+  var page = clients[student].get(path)
+  if model.team_at(student) is none {
+    expect outcome(page) == "404 no_group"
+    return
+  }
+
+  var left = model.choices(student).map(it => "{it.name}")
+  while left.size > limit {
+    expect suite_ids(page) == left[..limit].join(" ")
+    left.remove_range(0, limit)
+    page = clients[student].get("{path}&from={page.text_at("next")}")
+  }
+
+  expect suite_ids(page) == left.join(" ") and page.json_at("next") == "null"
+}
+
 fn reschedule(edit model: Model, schedule: Schedule) {
   expect put_schedule(schedule).status() == 200
   model.schedule = schedule
@@ -360,7 +386,7 @@ test "a random draw goes as a plain model says" (seed: u32) with scenarios {
       go_to(moment)
       model.pass_time(moment)
       if at == 2 { draw(edit model) }
-      for _ in 0..30 {
+      for step in 0..30 {
         if at == 1 and rng.chance(0.1) {
           groups_due = march(2) + 1h * rng.below(2)
           reschedule(edit model, Schedule { ..model.schedule, groups_due })
@@ -371,6 +397,7 @@ test "a random draw goes as a plain model says" (seed: u32) with scenarios {
           reschedule(edit model, Schedule { ..model.schedule, closes })
         }
 
+        expect_same_choices(model, clients, step % names.size, limit: 1 + step / 10)
         actions: [Action] = if rng.chance(0.75) { likely } else { Action.all }
         act(edit model, clients, edit rng, actions[rng.below(actions.size)])
       }

@@ -122,6 +122,24 @@ test "a suite that's on a waiting list is offered until that list takes it" {
   })
 }
 
+test "groups that look while another picks hold nothing, and see before or after the pick" {
+  with_server(() => {
+    (ann, bo, cy) = three_in_line()
+    go_to(march(4))
+    (picked, seen) = simulate(
+      only: [],
+      () => tasks.all(
+        () => outcome(choose(ann, "oak")),
+        () => tasks.map_index(2, i => choices([bo, cy][i])),
+      ),
+    )
+
+    expect picked == "200" and seen.all(it => it == "elm oak yew" or it == "elm yew")
+    expect choices(bo) == "elm yew" and choices(cy) == "elm yew"
+    expect outcome(choose(cy, "elm")) == "200"
+  })
+}
+
 test "a group's choices follow staff's changes, and look as they do in GET /suites" {
   with_server(() => {
     (ann, _, _) = three_in_line()
