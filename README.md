@@ -98,6 +98,8 @@ The proofs below are about the functions that the handlers call, and about calls
 
 **A list gets its best suite** (src/turns.stet). If the group could pick any of the listed suites when the list runs, judged at its turn's start, it gets the first of those. No list that's waiting has a lower number than the one that's taken to run next, and a late group's comes after every number.
 
+**A group is offered only vacant suites that it fills exactly** (src/suites.stet), and none once it has a suite or `closes` has come. After the draw, any suite that it could pick, now or later if nothing else changed, passes the route's filter. The compiler checks that looking saves nothing.
+
 **A swap's status is given as `expired` exactly when its expiry is in the data** (src/swaps.stet), whatever the clock says.
 
 **Privacy** (src/privacy.stet), for one reply at a time, and leaving aside how long it takes. NOTES.md says what can still be worked out.
@@ -112,6 +114,7 @@ The proofs below are about the functions that the handlers call, and about calls
 - That the lottery's route gives out the shuffled numbers. Over 120 draws, each order of three groups comes about as often.
 - That fair requests other than picks and consents succeed, against a plain model.
 - Of lists: that one is saved as it was sent, that `or_any` finds the first suite by id if there is one, and that late groups' lists run in the order that they were started.
+- Of a group's choices: that none is left out before the draw, that the pages are in order, are full and miss nothing that passes the filter, and that they wait for lists that are due. test/many_choices.stet pages through 50,000 suites.
 - That lists run on time and after an outage, and that reads and refusals wait until their results are saved. The scenes include 2,000 overdue lists, a slow or full disk, a power failure and a clock that's set back. The scripts in slow/, which the gate leaves out, have the built server draw and run 50,000.
 - That a student's request means what it says. The rules show that only your own request adds you to a group or gives your consent, but not that it was an accept or an agree, and not a decline.
 - The rest of privacy: that no other write shows an approval, that a swap saves no trace of one, that no write tells a student where another lives, that no write shows another group's list, and that no reply says which suite another group has. Seven scenes each run with two different secrets, and outsiders have to get the same bytes from every route.

@@ -86,6 +86,7 @@ pub fn no_read_shows_homes(
 
   if a.memberships.get(student) is some(own) {
     proof same_members(a, b, own.group)
+    proof same_size(a, b, own.group)
   }
 
   (in_a, in_b) = (outcome_of(a, student, get, now), outcome_of(b, student, get, now))
@@ -114,6 +115,14 @@ proof fn same_members(a: State, b: State, group: Text) {
   claim a.members_of(group) == b.members_of(group)
 
   same_members_sorted(a.members_of(group), b.members_of(group), (x, y) => x < y)
+}
+
+proof fn same_size(a: State, b: State, group: Text) {
+  require have_same_members(a, b, group)
+
+  spec in_a = a.memberships.rows_with(it => it.group, group)
+  spec in_b = b.memberships.rows_with(it => it.group, group)
+  claim in_a.size() == in_b.size()
 }
 
 // Other groups' lists may say anything, and be set by anyone. An official is in no group.

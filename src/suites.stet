@@ -6,6 +6,7 @@ import server/verbs { Verbs }
 import ./access { Staff, Student }
 import ./groups { group_of }
 import ./paging { Listing, listing, Wanted }
+import ./picks
 import ./state { Beds, Id, Name, State, Suite }
 import ./turns
 
@@ -45,6 +46,11 @@ fn list_choices(student: Student, request: Request, wanted: Wanted) -> Listing<S
 // This doesn't ask whether the group may have an accessible suite, or looking would be a way to ask
 // who is approved.
 pub fn choices_page(state: State, student: Str, wanted: Wanted, now: Moment) -> Listing<SuiteView> {
+  claim fails == (state.memberships.row(student) is none)
+  claim if succeeds {
+    every item in result.items { may_be_offered(state, student, item.id, now) }
+  }
+
   beds = beds_to_fill(state, student, now) else return Listing { items: [], next: none }
   listing(state.suites.all().page(wanted.from, wanted.limit, (id, suite) => {
     if is_choice(state, id, suite, beds) { view(state, id, suite) } else { none }
@@ -59,6 +65,34 @@ fn beds_to_fill(state: State, student: Str, now: Moment) -> Int? {
 
 fn is_choice(state: State, id: Str, suite: Suite, beds: Int) -> Bool {
   suite.beds == beds and state.is_vacant(id)
+}
+
+spec fn may_be_offered(state: State, student: Text, id: Text, now: Moment) -> Bool {
+  group = state.memberships.row(student)?.group else return false
+  suite = state.suites.row(id) else return false
+  state.has_no_holder(id)
+    and state.memberships.rows_with(it => it.group, group).size() == suite.beds
+    and state.groups.row(group)?.suite is none
+    and if state.schedule is some(it) { now < it.closes } else { true }
+}
+
+// If a pick would be accepted, now or once the turn has come, its suite passes `choices_page`'s two
+// tests. A proof doesn't know that the store's pages then miss none. Nothing runs this code.
+pub fn no_pick_is_left_out(
+  edit state: State,
+  student: Str,
+  id: Str,
+  now: Moment,
+  later: Moment,
+) -> ProofOnly<Bool> fails nothing {
+  proved require now <= later
+  claim result
+
+  beds = beds_to_fill(state, student, now) catch _ { none }
+  is_offered =
+    beds is some(size) and state.suites.get(id) is some(suite) and is_choice(state, id, suite, size)
+  _ = picks.take_suite(edit state, student, id, later) catch _ { return proof_only(true) }
+  proof_only(is_offered)
 }
 
 fn enter(staff: Staff, request: Request, id: Id, body: SuiteBody) -> Response {
