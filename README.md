@@ -73,19 +73,19 @@ Each caller, of any role, may use 10,000 keys in a day. A write with a further k
 
 ## What's proved
 These are proved of every change that any route saves (src/rules.stet), taking the store library's word for how its tables work. Each is also checked before a change is saved.
-- A student joins or leaves a group only by their own request, or by a swap that they agreed to. Joining an existing group any other way takes an invitation that hasn't expired, which only a member can send, and which is for 72 hours.
+- A student joins or leaves a group only by their own request, or by a swap that they agreed to. Except by a swap, joining an existing group takes an invitation that hasn't expired. Only a member can send one, and it's for 72 hours.
 - From `groups_due` until the draw, no group is started, and nobody joins one. The proof leaves out joining by a swap, since nobody has a suite to swap yet.
 - The lottery is drawn between `groups_due` and `picking_opens`, and numbers all of the groups from 1, with no gaps or ties.
 - A group's number doesn't change after the draw, and there's no second draw. A group lasts until it's empty, and one with a number gains members only by a swap.
-- After the draw, turns move only while the old and the new `picking_opens` are both to come, and every turn ends by `swaps_open`.
-- A group gets a suite only at a member's request, between the start of its turn and the close, or from its own list, once its turn has started. It takes one vacant suite, fills it exactly, and keeps it. From then on the suite's details and the group's size stay the same.
-- Only a member changes a group's list, in their own name, and before its turn starts. Otherwise it's removed only with its group, by a member's request.
-- A list becomes `granted` or `unmet` only once its turn has started, and stays so. It's `granted` exactly when it gets a suite. That's one that it names, or with `or_any` one that isn't accessible. An accessible one takes an approved member if the turn started before the cutoff, however late the list runs.
-- While the first list in line is due, the suites, the approvals and the schedule don't change, nobody joins or leaves a group except by a swap, and only lists take suites.
+- After the draw, turns can be moved only before picking opens, and only so that it opens in the future. Every turn ends by `swaps_open`.
+- A group gets a suite only once its turn has started, either from its own list or at a member's request before `closes`. It takes one vacant suite, fills it exactly, and keeps it. From then on the suite's details and the group's size stay the same.
+- Only a member changes a group's list, in their own name, and before its turn starts. After that it's removed only when the last member leaves.
+- A list becomes `granted` or `unmet` only once its turn has started, and stays so. It's `granted` exactly when the group gets a suite in that same change.
+- While a list is due to run, the suites, the approvals and the schedule don't change, and nobody joins or leaves a group except by a swap. Nor does any group take a suite, unless its own list is settled in that change.
 - Before the cutoff, each accessible suite that's picked, or that a swap touches, has an approved resident afterward.
 - Only you can add your consent to a swap, its moves never change, and it never changes again once it's done, declined or superseded.
 - A swap is marked done only in the swap period, with every mover's consent, and with each of them moved as it says. Nothing else moves anyone into or out of a suite that's taken.
-- A swap can't change while `closes` has passed, or once its expiry is saved, so it then moves nobody. A saved expiry is never undone. Any change of the schedule saves it if the old or the new `closes` has come, and nothing saves it sooner.
+- No swap moves anyone after `closes`, or once its expiry is saved. An expiry is never saved early or undone. Changing the schedule saves it if the old or the new `closes` has come, so a late extension revives no swap.
 - Only the coordinator changes approvals. Only staff change the suites and the schedule, draw the lottery, enroll a student, or replace someone else's token.
 
 Nobody can have two beds, because the data holds one group for each student, and one suite for each group.
@@ -94,27 +94,29 @@ The proofs below are about the functions that the handlers call, and about calls
 
 **The lottery is even** (src/lottery.stet), if the system's random numbers are. The groups' numbers depend only on how many groups there are and on one set of rolls, and no two sets of rolls give the same order. That there are as many sets as orders is left to arithmetic.
 
-**Picks and consents take effect** (src/picks.stet, src/swaps.stet). A pick is accepted exactly when it meets the rules above, and gets the suite that it asked for. A consent is accepted exactly when the swap is open and in its period, the student lives where it says, and they stay within their limit of 10 open swaps. The one exception is `suite_reserved`, below. A consent that's accepted is saved, and carries out the swap exactly when it's the last.
+**A fair pick is accepted** (src/picks.stet). A pick succeeds exactly when it meets the rules above, and gets the suite that it asked for.
 
-**A list gets its best suite** (src/turns.stet). If the group could pick any of the listed suites when the list runs, judged at its turn's start, it gets the first of those. No list that's waiting has a lower number than the one that's taken to run next, and a late group's comes after every number.
+**A consent that's accepted takes effect** (src/swaps.stet). It's saved, and carries out the swap exactly when it's the last. It's accepted only if the swap is open and in its period, the student lives where it says, and they stay within their 10 open swaps. If all that holds, it's accepted, except that the last one may get `suite_reserved`. It's only tested that this is never given needlessly, and so that a fair swap goes through.
 
-**A group is offered only vacant suites that it fills exactly** (src/suites.stet), and none once it has a suite or `closes` has come. After the draw, any suite that it could pick, now or later if nothing else changed, passes the route's filter. The compiler checks that looking saves nothing.
+**A list gets its best suite** (src/turns.stet). The group gets the first listed suite that's vacant, that it fills exactly and that it may have. If its turn started before the cutoff, an accessible one takes an approved member, however late the list runs. It gets an unlisted suite only with `or_any`, and never an accessible one that way. The list that's chosen to run next has the lowest number of those waiting, and late groups come last.
+
+**A group is offered only vacant suites that it fills exactly** (src/suites.stet), and none once it has a suite or `closes` has come. The compiler checks that looking saves nothing. That it's offered every suite that it could pick is only tested. What's proved of that is just that, after the draw, the route's checks of the group and of each suite are no stricter than a pick's.
 
 **A swap's status is given as `expired` exactly when its expiry is in the data** (src/swaps.stet), whatever the clock says.
 
-**Privacy** (src/privacy.stet), for one reply at a time, and leaving aside how long it takes. NOTES.md says what can still be worked out.
-- No GET's reply or refusal depends on who is approved, but for the coordinator's `GET /approvals`.
-- Approvals decide only whether a pick succeeds. One that would be refused anyway tells nothing, and one that succeeds doesn't show or save who is approved.
-- For a consent to a swap, approvals decide only whether it gets one fixed refusal, `suite_reserved`. Only the last consent can get that.
-- No GET's reply or refusal depends on the suites, `or_any` or author of a list, unless the caller is in its group.
-- A student's GETs don't depend on which groups the people outside their own are in. The exception is `GET /invitations`, which shows an inviting group's members, and is proved to list only groups that have invited the student and have no suite.
+**Privacy** (src/privacy.stet). These are about one reply at a time, and leave aside how long it takes. They don't hide results. Whether a pick or a swap is allowed, and what a list wins, can show who is approved, even in one reply. NOTES.md says what can be worked out.
+- Giving or withdrawing an approval doesn't by itself change any GET's reply or refusal, but for the coordinator's `GET /approvals`.
+- Approvals affect whether a pick succeeds, and nothing else in its reply or in what it saves. One that would be refused anyway tells nothing.
+- Approvals affect whether a swap's last consent gets one fixed refusal, `suite_reserved`, and nothing else in the reply to a consent.
+- Changing a list's suites, `or_any` or author doesn't by itself change any GET's reply or refusal, except for that group's members.
+- A student's GETs don't look up which groups the people outside their own are in. The exception is `GET /invitations`, which shows an inviting group's members, and is proved to list only groups that have invited the student and have no suite. Those in a swap can also see where each one who has agreed to it was living.
 
 ## What's only tested
 - Sign-in, which gives each caller their id and role, and which roles may read what.
 - That the lottery's route gives out the shuffled numbers. Over 120 draws, each order of three groups comes about as often.
-- That fair requests other than picks and consents succeed, against a plain model.
+- That fair requests succeed, beyond what's said above of picks and consents. They're checked against a plain model.
 - Of lists: that one is saved as it was sent, that `or_any` finds the first suite by id if there is one, and that late groups' lists run in the order that they were started.
-- Of a group's choices: that none is left out before the draw, that the pages are in order, are full and miss nothing that passes the filter, and that they wait for lists that are due. test/many_choices.stet pages through 50,000 suites.
+- Of a group's choices: that none is left out, that the pages are in order and full, and that they wait for lists that are due. test/many_choices.stet pages through 50,000 suites.
 - That lists run on time and after an outage, and that reads and refusals wait until their results are saved. The scenes include 2,000 overdue lists, a slow or full disk, a power failure and a clock that's set back. The scripts in slow/, which the gate leaves out, have the built server draw and run 50,000.
 - That a student's request means what it says. The rules show that only your own request adds you to a group or gives your consent, but not that it was an accept or an agree, and not a decline.
 - The rest of privacy: that no other write shows an approval, that a swap saves no trace of one, that no write tells a student where another lives, that no write shows another group's list, and that no reply says which suite another group has. Seven scenes each run with two different secrets, and outsiders have to get the same bytes from every route.
