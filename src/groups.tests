@@ -76,6 +76,26 @@ test "after groups_due, other refusals come first, and invitations are still sen
   })
 }
 
+test "a student isn't told already_in_group when leaving wouldn't help" {
+  with_server(() => {
+    (dee, eve, flo) = (enroll("dee"), enroll("eve"), enroll("flo"))
+    expect put_schedule(usual_schedule()).status() == 200
+    (_, eves, flos) = (form_group([dee]), form_group([eve]), form_group([flo]))
+    expect send_invitation(eve, "dee").status() == 201
+    go_to(march(2) - 1s)
+    expect outcome(join(dee, eves)) == "409 already_in_group"
+    expect outcome(dee.post("/group", "")) == "409 already_in_group"
+
+    go_to(march(2))
+    expect outcome(join(dee, eves)) == "409 past_groups_due"
+    expect outcome(dee.post("/group", "")) == "409 past_groups_due"
+    expect outcome(join(dee, flos)) == "404 no_invitation"
+    expect flo.delete("/group").status() == 204
+    expect staff().post("/lottery", "").int_at("turns") == 2
+    expect outcome(dee.post("/group", "")) == "409 already_in_group"
+  })
+}
+
 test "a late group that races with the draw is refused, or gets no number" {
   with_server(() => {
     (_, _, cy, _) = miss_the_deadline()

@@ -117,6 +117,25 @@ test "a group has at most 100 live invitations and 50 members" {
   })
 }
 
+test "a student who is in a group is told that the other is full, before and at groups_due" {
+  set_time_limit(120s)
+  with_server(() => {
+    (dee, eve) = (enroll("dee"), enroll("eve"))
+    expect put_schedule(usual_schedule()).status() == 200
+    (_, eves) = (form_group([dee]), form_group([eve]))
+    expect send_invitation(eve, "dee").status() == 201
+    for i in 0..49 {
+      other = enroll("s{i}")
+      expect send_invitation(eve, other.name).status() == 201 and join(other, eves).status() == 200
+    }
+
+    for moment in [march(2) - 1s, march(2)] {
+      go_to(moment)
+      expect outcome(join(dee, eves)) == "409 group_full"
+    }
+  })
+}
+
 test "an invitation that expires makes room for another, and the live ones still count" {
   set_time_limit(120s)
   with_server(() => {
