@@ -86,13 +86,17 @@ pub fn own_view(state: State, student: Str) -> GroupView { view(state, group_of(
 
 fn start_own(student: Student, request: Request) -> Response {
   turns.write(request, student.caller, (state, tx) => {
-    check_has_no_group(state, tx.user_id)
-    check_deadline(state, tx.now)
     id = tx.new_id()
-    state.groups.insert(id, Group {})
-    state.memberships.insert(tx.user_id, Membership { group: id })
+    start_group(edit state, tx.user_id, id, tx.now)
     Created(view(state, id)).respond()
   })
+}
+
+pub fn start_group(edit state: State, student: Str, id: Str, now: Moment) {
+  check_has_no_group(state, student)
+  check_deadline(state, now)
+  state.groups.insert(id, Group {})
+  state.memberships.insert(student, Membership { group: id })
 }
 
 fn leave_own(student: Student, request: Request) -> Response {

@@ -101,16 +101,54 @@ pub fn received_page(state: State, student: Str, wanted: Wanted, now: Moment) ->
 
 fn accept(student: Student, request: Request, group: Str) -> Response {
   turns.write(request, student.caller, (state, tx) => {
-    use_up(edit state, tx.user_id, group, tx.now)
-    groups.check_has_no_group(state, tx.user_id)
-    if state.size_of(group) >= max_beds {
-      fail error.conflict("no suite has more than {max_beds} beds", code: "group_full")
-    }
-
-    groups.check_deadline(state, tx.now)
-    state.memberships.insert(tx.user_id, Membership { group })
+    join_group(edit state, tx.user_id, group, tx.now)
     http.json_of(200, groups.view(state, group))
   })
+}
+
+fn join_group(edit state: State, student: Str, group: Str, now: Moment) {
+  use_up(edit state, student, group, now)
+  groups.check_has_no_group(state, student)
+  if state.size_of(group) >= max_beds {
+    fail error.conflict("no suite has more than {max_beds} beds", code: "group_full")
+  }
+
+  groups.check_deadline(state, now)
+  state.memberships.insert(student, Membership { group })
+}
+
+// The ways to ask for a place in a group.
+pub type Entry = start | accept
+
+fn enter(edit state: State, student: Str, entry: Entry, group: Str, now: Moment) {
+  match entry {
+    :start => groups.start_group(edit state, student, group, now)
+    :accept => join_group(edit state, student, group, now)
+  }
+}
+
+// A student who is told `already_in_group` may well leave theirs, so the same request has to
+// succeed if they're in none. Nothing runs this code.
+pub fn leaving_would_help(
+  edit state: State,
+  student: Str,
+  entry: Entry,
+  group: Str,
+  now: Moment,
+) -> ProofOnly<Bool> fails nothing {
+  claim result
+
+  var in_no_group = copy state
+
+  // allow(lost-edit): it only shows what would have happened.
+  in_no_group.memberships.remove(student)
+  enter(edit state, student, entry, group, now) catch refusal {
+    if refusal.code == "already_in_group" {
+      enter(edit in_no_group, student, entry, group, now) catch _ { return proof_only(false) }
+    }
+  }
+
+  proof_only(true)
 }
 
 fn decline(student: Student, request: Request, group: Str) -> Response {
