@@ -23,6 +23,7 @@
 17. Every suite that my group could pick is in `GET /group/suites`, on one page or another.
 18. We're never offered a suite that's taken, or that we wouldn't fill exactly.
 19. Looking at what we're offered changes nothing, and holds no suite.
+20. I get `already_in_group` only if the request would have succeeded had I been in no group.
 
 ## Other rules
 
@@ -59,7 +60,7 @@ A list gives no reason for passing over a suite, but sizes and vacancies are pub
 - Staff can change or remove a suite only while it's vacant.
 - A schedule's times go in the order `groups_due`, `picking_opens`, `swaps_open`, `closes`, and the cutoff may be at any time. Every turn has to end by `swaps_open`.
 - After the draw, `picking_opens` and `turn_seconds` can change only while the old and the new `picking_opens` are both still to come. The other times can still change.
-- From `groups_due` until the draw, starting a group or accepting an invitation gets 409 `past_groups_due`, unless another refusal applies. Students can still leave, invite, decline and withdraw. With no schedule there's no deadline, and before the draw staff can reopen the groups by moving `groups_due` later.
+- From `groups_due` until the draw, starting a group or accepting an invitation gets 409 `past_groups_due`. That comes after `no_invitation` and `group_full`, and `already_in_group` comes last of all. Students can still leave, invite, decline and withdraw. With no schedule there's no deadline, and before the draw staff can reopen the groups by moving `groups_due` later.
 - Moving the cutoff, or withdrawing an approval, takes nobody's suite away.
 - A student has to leave one group before accepting an invitation to another. Nobody can remove a member, and a group with a suite can be left only by a swap.
 - A group that everyone leaves is gone, and its turn passes unused.

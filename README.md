@@ -94,6 +94,8 @@ The proofs below are about the functions that the handlers call, and about calls
 
 **The lottery is even** (src/lottery.stet), if the system's random numbers are. The groups' numbers depend only on how many groups there are and on one set of rolls, and no two sets of rolls give the same order. That there are as many sets as orders is left to arithmetic.
 
+**`already_in_group` is the only thing in the way** (src/invitations.stet). If starting a group or accepting an invitation gets that refusal, the same request at the same moment wouldn't be refused had the student been in no group. That leaves aside whether there's room to save it.
+
 **A fair pick is accepted** (src/picks.stet). A pick succeeds exactly when it meets the rules above, and gets the suite that it asked for.
 
 **A consent that's accepted takes effect** (src/swaps.stet). It's saved, and carries out the swap exactly when it's the last. It's accepted only if the swap is open and in its period, the student lives where it says, and they stay within their 10 open swaps. If all that holds, it's accepted, except that the last one may get `suite_reserved`. It's only tested that this is never given needlessly, and so that a fair swap goes through.

@@ -23,6 +23,7 @@ pub fn group_of(state: State, student: Str) -> (Text, Group) {
   (copy membership.group, state.group(membership.group))
 }
 
+// This has to be a request's last refusal, since the student may leave their group on seeing it.
 pub fn check_has_no_group(state: State, student: Str) {
   if state.memberships.has(student) {
     fail error.conflict("you're already in a group", code: "already_in_group")
@@ -93,8 +94,8 @@ fn start_own(student: Student, request: Request) -> Response {
 }
 
 pub fn start_group(edit state: State, student: Str, id: Str, now: Moment) {
-  check_has_no_group(state, student)
   check_deadline(state, now)
+  check_has_no_group(state, student)
   state.groups.insert(id, Group {})
   state.memberships.insert(student, Membership { group: id })
 }

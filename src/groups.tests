@@ -35,7 +35,7 @@ fn miss_the_deadline() -> (TestClient, TestClient, TestClient, TestClient) {
   go_to(march(2))
   expect outcome(join(bo, anns)) == "409 past_groups_due"
   expect outcome(cy.post("/group", "")) == "409 past_groups_due"
-  expect outcome(ann.post("/group", "")) == "409 already_in_group"
+  expect outcome(ann.post("/group", "")) == "409 past_groups_due"
   (ann, bo, cy, dee)
 }
 
@@ -64,13 +64,13 @@ test "staff reopen the groups by moving groups_due later" {
   })
 }
 
-test "after groups_due, other refusals come first, and invitations are still sent and ended" {
+test "after groups_due, no_invitation comes first, and invitations are still sent and ended" {
   with_server(() => {
     (ann, bo, cy, dee) = miss_the_deadline()
     anns = group_id(ann)
     expect outcome(join(cy, anns)) == "404 no_invitation"
     expect send_invitation(ann, "dee").status() == 201
-    expect outcome(join(dee, anns)) == "409 already_in_group"
+    expect outcome(join(dee, anns)) == "409 past_groups_due"
     expect ann.delete("/group/invitations/dee").status() == 204
     expect bo.post("/invitations/{anns}/decline", "").status() == 204
   })

@@ -108,12 +108,12 @@ fn accept(student: Student, request: Request, group: Str) -> Response {
 
 fn join_group(edit state: State, student: Str, group: Str, now: Moment) {
   use_up(edit state, student, group, now)
-  groups.check_has_no_group(state, student)
   if state.size_of(group) >= max_beds {
     fail error.conflict("no suite has more than {max_beds} beds", code: "group_full")
   }
 
   groups.check_deadline(state, now)
+  groups.check_has_no_group(state, student)
   state.memberships.insert(student, Membership { group })
 }
 
