@@ -1,4 +1,4 @@
-import server/scenarios
+import server/scenarios { TestClient, kill, start }
 import ./campus {
   choose, draw_lottery, enroll, form_group, go_to, join, march, outcome, put_suite, send_invitation,
   staff, wish, with_server,
@@ -75,5 +75,87 @@ test "a list stays with its group, and only current members reach it" {
     expect dee.get("/group/wishes").body == no_list and wish(dee, "").status() == 200
     expect eve.get("/group/wishes").body == listed
     expect eve.delete("/group").status() == 204
+  })
+}
+
+// ## When a member leaves
+
+// Ann, Bo and Mal are the only group, and Ann has listed the triple pine and the double fir.
+fn three_with_a_list() -> (TestClient, TestClient, TestClient) {
+  (ann, bo, mal) = (enroll("ann"), enroll("bo"), enroll("mal"))
+  for (id, beds) in [("pine", 3), ("fir", 2), ("shed", 2)] {
+    expect put_suite(id, beds).status() == 201
+  }
+
+  _ = form_group([ann, bo, mal])
+  expect wish(ann, "pine fir").status() == 200
+  (ann, bo, mal)
+}
+
+fn are_all_vacant() -> Bool { not staff().get("/suites").contains(`"vacant":false`) }
+
+test "a waiting list ends when its author leaves" {
+  with_server(() => {
+    (ann, _, mal) = three_with_a_list()
+    draw_lottery()
+    expect wish(mal, "shed", or_any: true).status() == 200
+    go_to(march(3) - 1s)
+    expect mal.delete("/group").status() == 204
+    expect ann.get("/group/wishes").body == no_list
+    expect staff().get("/groups").text_at("items.0.wishes") == "none"
+
+    go_to(march(3))
+    expect are_all_vacant()
+    kill()
+    start([])
+    expect are_all_vacant() and choose(ann, "fir").status() == 200
+  })
+}
+
+test "a list outlasts any member but the last who sent it" {
+  is_resent = each(false, true)
+  with_server(() => {
+    (ann, bo, mal) = three_with_a_list()
+    draw_lottery()
+    if is_resent {
+      expect wish(mal, "shed").status() == 200 and wish(bo, "shed").status() == 200
+    }
+
+    go_to(march(3) - 1s)
+    expect mal.delete("/group").status() == 204
+    expect ann.get("/group/wishes").body
+      == if is_resent {
+        `{"suites":["shed"],"or_any":false,"set_by":"bo","status":"waiting"}`
+      } else {
+        `{"suites":["pine","fir"],"or_any":false,"set_by":"ann","status":"waiting"}`
+      }
+
+    go_to(march(3))
+    expect ann.get("/group").text_at("suite") == if is_resent { "shed" } else { "fir" }
+  })
+}
+
+test "a list that has run outlasts its author" {
+  with_server(() => {
+    (ann, _, mal) = three_with_a_list()
+    draw_lottery()
+    expect wish(mal, "shed").status() == 200
+    go_to(march(3))
+    expect mal.delete("/group").status() == 204
+    expect ann.get("/group/wishes").body
+      == `{"suites":["shed"],"or_any":false,"set_by":"mal","status":"unmet"}`
+  })
+}
+
+test "a list doesn't come back with its author" {
+  with_server(() => {
+    (ann, _, mal) = three_with_a_list()
+    expect wish(mal, "pine").status() == 200 and mal.delete("/group").status() == 204
+    expect send_invitation(ann, "mal").status() == 201
+    expect join(mal, ann.get("/group").text_at("id")).status() == 200
+    expect ann.get("/group/wishes").body == no_list
+    draw_lottery()
+    go_to(march(3))
+    expect are_all_vacant()
   })
 }
