@@ -104,6 +104,10 @@ fn Model.found(edit self, student: Int, reply: Reply) -> Bool {
 fn Model.leave(edit self, student: Int) -> Bool {
   at = @team_at(student) else return false
   if @teams[at].suite is not none { return false }
+  if @teams[at].wishes is some(it) and it.by == student and it.status is :waiting {
+    @teams[at].wishes = none
+  }
+
   @teams[at].members.retain(it => it != student)
   @teams.retain(it => not it.members.is_empty())
   @invites.retain(it => it.by != student)

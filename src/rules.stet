@@ -145,6 +145,12 @@ pub State is saved_state.Stored {
     lasting = tx.keeps_rule("a group lasts until it's empty", only_empty_groups_end(before, after))
     proved require lasting
 
+    with_author = tx.keeps_rule(
+      "leaving ends a waiting list of one's own, and no other",
+      lists_leave_with_their_authors(before, after),
+    )
+    proved require with_author
+
     by_coordinator = tx.keeps_rule(
       "only the coordinator changes approvals",
       tx.role == Int(Role.coordinator) or keeps_approvals(before, after),
@@ -227,6 +233,20 @@ fn numbered_groups_are_closed(before: State, after: State) -> Bool {
 fn only_empty_groups_end(before: State, after: State) -> Bool {
   after.groups.all_changes(before.groups, (id, _, new_group) => {
     new_group is not none or head_count(after, id) == 0
+  })
+}
+
+// A group that swaps has a suite, so it has no list that's waiting.
+fn lists_leave_with_their_authors(before: State, after: State) -> Bool {
+  after.memberships.all_changes(before.memberships, (student, left, _) => {
+    group = left?.group else return true
+    if is_swapped(before, after, student) or not after.groups.has(group) { return true }
+    (status, list) = (before.groups.get(group)?.list, before.wish_lists.get(group))
+    if status == :waiting and list?.set_by == student {
+      after.groups.get(group)?.list is none and not after.wish_lists.has(group)
+    } else {
+      after.groups.get(group)?.list == status and after.wish_lists.get(group) == list
+    }
   })
 }
 

@@ -294,6 +294,24 @@ fn waiting_for(take suites: Wishes, or_any: Bool = false) -> State {
   state
 }
 
+// Di is the author of a list from before this rule, and has already left.
+test "leaving ends a waiting list of one's own, and no other" {
+  rule = "leaving ends a waiting list of one's own, and no other"
+  (author, is_cleared) = (each("bo", "ann", "di"), each(false, true))
+  var before = drawn()
+  before.leave_list("pair", author, ["single"])
+  expect broken_rule(before, "bo", state => {
+    state.memberships.remove("bo")
+    if is_cleared {
+      state.wish_lists.remove("pair")
+      state.settle("pair", none)
+    }
+  }) == if is_cleared == (author == "bo") { "" } else { rule }
+
+  before.settle("pair", :unmet)
+  expect broken_rule(before, "bo", state => state.memberships.remove("bo"), 100) == ""
+}
+
 fn granting(before: State, suite: Text, now: Int) -> Text {
   broken_rule(before, "", state => state.settle("solo", :granted, suite), now)
 }
@@ -333,7 +351,7 @@ test "nothing gets ahead of a list whose turn has started" {
   later = Schedule { ..sample_schedule(), accessible_cutoff: at(350) }
   for (now, expected) in [(109, ""), (110, "nothing gets ahead of a list whose turn has started")] {
     expect broken_rule(before, "bo", state => state.house("pair", "double"), now) == expected
-    expect broken_rule(before, "cy", state => state.memberships.remove("cy"), now) == expected
+    expect broken_rule(before, "bo", state => state.memberships.remove("bo"), now) == expected
     expect broken_rule(before, "staff:sam", state => state.suites.remove("single"), now) == expected
     expect broken_rule(before, "coordinator:cleo", state => state.approve("cy"), now) == expected
     expect rescheduling(before, later, now) == expected
