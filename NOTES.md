@@ -24,6 +24,7 @@
 18. We're never offered a suite that's taken, or that we wouldn't fill exactly.
 19. Looking at what we're offered changes nothing, and holds no suite.
 20. I get `already_in_group` only if the request would have succeeded had I been in no group.
+21. Our waiting list ends when its author leaves.
 
 ## Other rules
 
@@ -33,12 +34,13 @@ A list gives no reason for passing over a suite, but sizes and vacancies are pub
 - **Someone who joins later, even by a swap,** can read the list and who set it. So they can work out the same about those who were members at the turn, including the student whose place they took.
 - **Someone who has left** may remember the list and the turn. By watching `GET /suites` they can work out where the group lives, and the same about approvals.
 - **Anyone who knows a group's number** knows the moment that its list runs, and can see which suite is taken then. If that's accessible and the cutoff is to come, a member is approved.
-- **Staff** see the status and the suite, but not the list. `unmet` doesn't tell them what was asked for, or why it was passed over. With a student's token they could read or change the list, as they could pick.
+- **Staff** see the status and the suite, but not the list. `unmet` doesn't tell them what was asked for, or why it was passed over. If `waiting` turns to `none` as a member leaves, they can tell who set it. With a student's token they could read or change the list, as they could pick.
 
 ### Lists
 - A list that has run, or whose group has a suite, can't be replaced or cleared even if the clock is set back: that gets 409 `turn_started`.
 - A list that names something that can't be an id gets 400, as a pick does.
 - A list names suites by id, so one that staff remove and enter again counts as it is at the turn. A list ends when its group's last member leaves.
+- A waiting list whose author left before rule 21 came in still runs. It ends if they rejoin and leave again.
 - While a list is due and its result isn't saved, requests about suites, groups, lists and invitations wait. So do changes to approvals and the schedule, and proposing a swap. They get a 5xx if the disk can't save anything. Other requests, such as replacing a token or declining a swap, don't wait.
 
 ### The suites that a group is offered

@@ -37,7 +37,7 @@ It may name any existing suite, and holds none. `[]` with `false` clears it. Ref
 
 The list runs once, when the turn starts. The group takes the first listed suite that it could pick by hand at that moment. Failing that, with `or_any`, it takes the first vacant suite by id that it fills exactly and that isn't accessible. If it gets nothing, it can still pick by hand. Late groups' lists run in the order that those groups were started.
 
-The reply, and `GET /group/wishes`, give `{"suites", "or_any", "set_by", "status"}`. The status is `none` if there's no list, `waiting` until it runs, and then `granted` or `unmet` for good. The list stays with the group as members come and go, and only current members can read it. Staff see just the status, as `"wishes"` in `GET /groups`. NOTES.md says what someone can work out from a result.
+The reply, and `GET /group/wishes`, give `{"suites", "or_any", "set_by", "status"}`. The status is `none` if there's no list, `waiting` until it runs, and then `granted` or `unmet` for good. A waiting list ends, as if cleared, when its author (`set_by`) leaves. Otherwise it stays with the group as members come and go, and only current members can read it. Staff see just the status, as `"wishes"` in `GET /groups`. NOTES.md says what someone can work out from a result.
 
 Once a turn has started, requests that could affect or show its list's result wait until that's saved. If the server was down, overdue lists run in turn order when it's back, each judged as of its own turn's start. The most that there can be, 50,000, took 10 to 15 seconds on four cores.
 
@@ -80,6 +80,7 @@ These are proved of every change that any route saves (src/rules.stet), taking t
 - After the draw, turns can be moved only before picking opens, and only so that it opens in the future. Every turn ends by `swaps_open`.
 - A group gets a suite only once its turn has started, either from its own list or at a member's request before `closes`. It takes one vacant suite, fills it exactly, and keeps it. From then on the suite's details and the group's size stay the same.
 - Only a member changes a group's list, in their own name, and before its turn starts. After that it's removed only when the last member leaves.
+- When a student leaves a group, its list ends if it's waiting and they set it, and is otherwise unchanged for those who stay. The proof leaves out leaving by a swap, since a group that has a suite has no list waiting.
 - A list becomes `granted` or `unmet` only once its turn has started, and stays so. It's `granted` exactly when the group gets a suite in that same change.
 - While a list is due to run, the suites, the approvals and the schedule don't change, and nobody joins or leaves a group except by a swap. Nor does any group take a suite, unless its own list is settled in that change.
 - Before the cutoff, each accessible suite that's picked, or that a swap touches, has an approved resident afterward.

@@ -115,6 +115,12 @@ fn leave_own(student: Student, request: Request) -> Response {
     if state.size_of(id) == 0 {
       state.groups.remove(id)
       state.wish_lists.remove(id)
+    } else if group.list == :waiting and state.wish_lists.get(id)?.set_by == tx.user_id {
+      if state.turn_starts(group) is some(starts) and starts <= tx.now {
+        panic("a list that's due runs before anyone can leave")
+      }
+
+      state.clear_list(id)
     }
 
     http.empty(204)

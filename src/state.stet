@@ -191,6 +191,11 @@ pub fn State.remove_invitations(edit self, group: Str, has_ended: fn(Invitation)
   }
 }
 
+pub fn State.clear_list(edit self, id: Str) {
+  @wish_lists.remove(id)
+  @groups.put(id, Group { ..@group(id), list: none })
+}
+
 // Returns none until the lottery is drawn. Groups with no number all go after the last that has
 // one.
 pub fn State.turn_starts(self, group: Group) -> Moment? {

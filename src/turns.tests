@@ -116,7 +116,7 @@ test "a list wins an accessible suite only if its group could pick that at its t
 }
 
 test "a list goes by the group and the suites as they are at its turn" {
-  eve_leaves = each(false, true)
+  dee_leaves = each(false, true)
   with_server(() => {
     enter_suites()
     (dee, eve, flo) = (enroll("dee"), enroll("eve"), enroll("flo"))
@@ -134,11 +134,11 @@ test "a list goes by the group and the suites as they are at its turn" {
     leave_list(eve, "yew oak birch elm")
     draw_lottery()
     expect staff().delete("/suites/yew").status() == 204
-    if eve_leaves { expect eve.delete("/group").status() == 204 }
-    expect dee.get("/group/wishes").body
+    if dee_leaves { expect dee.delete("/group").status() == 204 }
+    expect eve.get("/group/wishes").body
       == `{"suites":["yew","oak","birch","elm"],"or_any":false,"set_by":"eve","status":"waiting"}`
     go_to(start_of(1))
-    expect results([dee]) == if eve_leaves { "granted oak" } else { "granted birch" }
+    expect results([eve]) == if dee_leaves { "granted oak" } else { "granted birch" }
   })
 }
 

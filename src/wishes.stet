@@ -45,8 +45,7 @@ fn set(student: Student, request: Request, new: NewList) -> Response {
     }
 
     if new.suites.is_empty() and not new.or_any {
-      state.wish_lists.remove(id)
-      state.groups.put(id, Group { ..group, list: none })
+      state.clear_list(id)
     } else {
       list = WishList { suites: new.suites, or_any: new.or_any, set_by: tx.user_id }
       state.wish_lists.put(id, list)

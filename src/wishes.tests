@@ -1,4 +1,5 @@
-import server/scenarios { TestClient, kill, start }
+import tasks
+import server/scenarios { TestClient, kill, set_disk_fault, start, wait }
 import ./campus {
   choose, draw_lottery, enroll, form_group, go_to, join, march, outcome, put_suite, send_invitation,
   staff, wish, with_server,
@@ -64,10 +65,12 @@ test "a list stays with its group, and only current members reach it" {
     (dee, eve) = (enroll("dee"), enroll("eve"))
     expect put_suite("elm", 1).status() == 201
     group = form_group([dee])
-    listed = wish(dee, "elm").body
+    by_dee = wish(dee, "elm").body
     expect send_invitation(dee, "eve").status() == 201
     expect outcome(eve.get("/group/wishes")) == "404 no_group"
-    expect join(eve, group).status() == 200 and dee.delete("/group").status() == 204
+    expect join(eve, group).status() == 200 and eve.get("/group/wishes").body == by_dee
+    listed = wish(eve, "elm").body
+    expect dee.delete("/group").status() == 204
 
     expect outcome(dee.get("/group/wishes")) == "404 no_group"
     expect outcome(wish(dee, "")) == "404 no_group"
@@ -109,6 +112,25 @@ test "a waiting list ends when its author leaves" {
     kill()
     start([])
     expect are_all_vacant() and choose(ann, "fir").status() == 200
+  })
+}
+
+test "a list doesn't run if its author's leaving is still on its way to the disk at the turn" {
+  with_server(() => {
+    (ann, _, mal) = three_with_a_list()
+    draw_lottery()
+    expect wish(mal, "shed").status() == 200
+    go_to(march(3) - 1s)
+    set_disk_fault(:slow(3s))
+    (left, seen) = tasks.all(
+      () => outcome(mal.delete("/group")),
+      () => {
+        wait(1500ms)
+        ann.get("/group/wishes").body
+      },
+    )
+
+    expect left == "204" and seen == no_list and are_all_vacant()
   })
 }
 
