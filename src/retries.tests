@@ -1,10 +1,12 @@
 // The server keeps a write's reply for a day, in case it's sent again with the same
 // Idempotency-Key. These use writes that a caller can make without end.
+import json
 import server/scenarios { TestClient, kill, move_clock, start, stored_rows }
 import ./campus {
   consent, coordinator, enroll, form_group, join, move_in, offer, outcome, send_invitation, staff,
-  suites_of, with_server,
+  suites_of, with_server, ann_and_bo, march, put_schedule, three_singles, usual_schedule,
 }
+import ./schedule { Schedule }
 
 with scenarios
 
@@ -74,6 +76,26 @@ test "a retry of a swap between two full suites of eight gets its first reply" {
       first = consent(retrying, swap)
       expect first.status() == 200 and consent(retrying, swap).body == first.body
     }
+  })
+}
+
+test "while there's room, a decline, a new token and a new schedule are each done once" {
+  with_server(() => {
+    (ann, bo, _) = three_singles()
+    path = "/swaps/{offer(ann, ann_and_bo).text_at("id")}/decline"
+    first = with_key(bo, "decline").post(path, "")
+    expect first.status() == 200 and with_key(bo, "decline").post(path, "").body == first.body
+
+    reissuing = with_key(staff(), "token")
+    token = reissuing.post("/students/ann/token", "").text_at("token")
+    expect outcome(reissuing.post("/students/ann/token", "")) == "409 already_done"
+    expect campus.bearer("ann", token).get("/me").status() == 200
+
+    extended = json.encode(Schedule { ..usual_schedule(), closes: march(11) })
+    expect with_key(staff(), "schedule").put("/schedule", extended).status() == 200
+    expect put_schedule(usual_schedule()).status() == 200
+    expect with_key(staff(), "schedule").put("/schedule", extended).body == extended
+    expect bo.get("/schedule").body == json.encode(usual_schedule())
   })
 }
 

@@ -6,6 +6,7 @@ import json { Json }
 import settings
 import tasks
 import time
+import uuid
 import web
 
 pub const staff_token = "staff-token-0123456789"
@@ -54,18 +55,48 @@ pub fn put(path: Url, body: Str) {
 pub fn student_id(number: Int) -> Text { number.zero_pad(64) }
 pub fn suite_id(number: Int) -> Text { "{number}".pad_start(64, 's') }
 
+pub fn schedule(picking_opens: Moment, turns: Int, closes_after: Duration) -> Text {
+  json.object()
+    .put("groups_due", time.format(picking_opens - 1h))
+    .put("picking_opens", time.format(picking_opens))
+    .put("turn_seconds", 1)
+    .put("swaps_open", time.format(picking_opens + Duration.from_seconds(turns)))
+    .put("closes", time.format(picking_opens + closes_after))
+    .put("accessible_cutoff", time.format(picking_opens))
+    .finish()
+}
+
 pub fn set_schedule(picking_opens: Moment, turns: Int, closes_after: Duration = 24h) {
-  put(
-    "/schedule",
-    json.object()
-      .put("groups_due", time.format(picking_opens - 1h))
-      .put("picking_opens", time.format(picking_opens))
-      .put("turn_seconds", 1)
-      .put("swaps_open", time.format(picking_opens + Duration.from_seconds(turns)))
-      .put("closes", time.format(picking_opens + closes_after))
-      .put("accessible_cutoff", time.format(picking_opens))
-      .finish(),
-  )
+  put("/schedule", schedule(picking_opens, turns, closes_after))
+}
+
+pub fn new_key() -> Text { "{uuid.v4(Random.bytes(16))}" }
+
+// Returns the reply, whatever its status.
+pub fn send(token: Str, method: Str, path: Url, key: Text?, body: Str = "\{}") -> web.Response {
+  headers: List<(Str, Str)> = if key is some(it) { [("idempotency-key", it[..])] } else { [] }
+  request = web.Request { method, headers, body: :bytes("application/json", body) }
+  sent = client(token).send(path, request)
+  :response(reply) = sent else fail sent
+  reply
+}
+
+pub data WrongReply { status: Int, expected: Int, body: Text }
+
+pub fn with_status(expected: Int, take reply: web.Response) -> web.Response {
+  if reply.status != expected {
+    fail WrongReply { status: reply.status, expected, body: reply.lossy_text() }
+  }
+
+  reply
+}
+
+pub fn token_in(take reply: web.Response) -> Text {
+  with_status(200, reply).parse_json<Enrolled>().token
+}
+
+pub fn expect_ended(token: Str) {
+  if client(token).send("/me", web.Request {}).status() != 401 { panic("an old token still works") }
 }
 
 pub fn enroll(number: Int) -> Text {
@@ -115,15 +146,33 @@ pub fn leave_list(token: Str, suites: List<Text>) {
   _ = client(token).request("/group/wishes", request)
 }
 
-// Proposes that each of these students takes the next one's single. Returns the swap's id.
-pub fn propose_ring(token: Str, first: Int, size: Size) -> Text {
+// A proposal that each of these students takes the next one's single.
+pub fn ring(first: Int, size: Size) -> Text {
   moves = List.filled_by(size, i => Move {
     student: student_id(first + i),
     from: suite_id(first + i),
     to: suite_id(first + (i + 1) % size),
   })
 
-  client(token).post_json<Made>("/swaps", json.object().put("moves", moves).finish()).id
+  json.object().put("moves", moves).finish()
+}
+
+// Returns the swap's id.
+pub fn propose_ring(token: Str, first: Int, size: Size) -> Text {
+  client(token).post_json<Made>("/swaps", ring(first, size)).id
+}
+
+// These students, who are numbered from 0, propose and decline a ring of them all until one
+// gets 507.
+pub fn fill_with_swaps(tokens: [Text]) {
+  proposal = ring(0, tokens.size)
+  loop {
+    for token in tokens {
+      reply = send(token, "POST", "/swaps", none, proposal)
+      if reply.status == 507 { return }
+      _ = post<Made>(token, "/swaps/{with_status(201, reply).parse_json<Made>().id}/decline")
+    }
+  }
 }
 
 pub data WrongStatus { status: Text, expected: Text }

@@ -5,8 +5,9 @@ import json
 import tasks
 import web
 import ./driver {
-  client, expect_status, house_alone, open_swaps, propose_ring, set_schedule, staff_token, start,
-  stop, student_id, enroll, leave_list, Lottery, Made, post, put_single, suite_id, Wishes,
+  client, expect_ended, expect_status, house_alone, open_swaps, propose_ring, set_schedule,
+  staff_token, start, stop, student_id, enroll, leave_list, Lottery, Made, post, put_single,
+  suite_id, Wishes,
 }
 
 const fillers = 16
@@ -48,11 +49,7 @@ fn swaps_and_tokens() {
   post_with_key(bo, "/me/token", "own-token")
   next = enroll_until_full(next)
   post_with_key(staff_token, "/students/{student_id(0)}/token", "reissued-token")
-  for token in [ann, bo] {
-    if client(token).send("/me", web.Request {}).status() != 401 {
-      panic("an old token still works")
-    }
-  }
+  for token in [ann, bo] { expect_ended(token) }
 
   // The last swap expires, and staff then extend `closes`.
   next = enroll_until_full(next)

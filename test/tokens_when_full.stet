@@ -1,0 +1,45 @@
+// Fills the built server's memory with declined swaps. Ten students then replace their tokens over
+// and over, with a new key each time, and that mustn't stop anyone's keyed writes that have to
+// work.
+import exec
+import tasks
+import ./driver {
+  expect_ended, expect_status, house_alone, new_key, open_swaps, propose_ring, fill_with_swaps,
+  schedule, send, staff_token, start, stop, student_id, token_in, with_status,
+}
+
+const movers = 100
+
+fn start_small() -> exec.Child {
+  start("data", [exec.Variable { name: "STET_MEMORY", value: "128M" }])
+}
+
+fn main() {
+  var server = start_small()
+  picking_opens = open_swaps()
+  tokens = tasks.map_index(movers, max_tasks: 16, i => house_alone(i))
+  swap = propose_ring(tokens[99], 0, movers)
+  fill_with_swaps(tokens)
+
+  var renewed = tasks.map_index(10, i => {
+    var token = copy tokens[i]
+    for _ in 0..1_500 {
+      token = token_in(send(token, "POST", "/me/token", new_key()))
+    }
+
+    token
+  })
+
+  renewed.push(token_in(send(tokens[10], "POST", "/me/token", new_key())))
+  renewed.push(token_in(send(staff_token, "POST", "/students/{student_id(11)}/token", new_key())))
+  extended = schedule(picking_opens, 1, closes_after: 48h)
+  _ = with_status(200, send(staff_token, "PUT", "/schedule", new_key(), extended))
+  _ = with_status(200, send(tokens[12], "POST", "/swaps/{swap}/decline", new_key()))
+
+  for token in tokens[..renewed.size] { expect_ended(token) }
+  _ = exec.stop(server, :kill, 0s)
+  server = start_small()
+  for token in tokens[..renewed.size] { expect_ended(token) }
+  for token in renewed { expect_status(token, swap, "declined") }
+  stop(server)
+}
