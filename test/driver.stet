@@ -104,6 +104,19 @@ pub fn enroll(number: Int) -> Text {
   client(staff_token).post_json<Enrolled>("/students", body).token
 }
 
+// Enrolls students from this number on, until one is refused. Returns that one's number.
+pub fn enroll_until_full(first: Int) -> Int {
+  var number = first
+  loop {
+    body = json.object().put("id", student_id(number)).put("name", "n".repeat(200)).finish()
+    request = web.Request { method: "POST", body: :bytes("application/json", body) }
+    status = client(staff_token).send("/students", request).status()
+    if status == 507 { return number }
+    if status != 201 { panic("an enrollment got neither 201 nor 507") }
+    number += 1
+  }
+}
+
 pub fn post<T: Json + Owned>(token: Str, path: Url) -> T { client(token).post_json<T>(path, "\{}") }
 
 pub fn stop(take server: exec.Child) {

@@ -1,31 +1,17 @@
 // Fills the built server's memory with students, which a scene can't do, and makes the changes that
 // have to work even then.
 import exec
-import json
 import tasks
 import web
 import ./driver {
   client, expect_ended, expect_status, house_alone, open_swaps, propose_ring, set_schedule,
-  staff_token, start, stop, student_id, enroll, leave_list, Lottery, Made, post, put_single,
-  suite_id, Wishes,
+  staff_token, start, stop, student_id, enroll, enroll_until_full, leave_list, Lottery, Made, post,
+  put_single, suite_id, Wishes,
 }
 
 const fillers = 16
 
 data Refused { key: Text }
-
-// Enrolls students from this number on, until one is refused. Returns that one's number.
-fn enroll_until_full(first: Int) -> Int {
-  var number = first
-  loop {
-    body = json.object().put("id", student_id(number)).put("name", "n".repeat(200)).finish()
-    request = web.Request { method: "POST", body: :bytes("application/json", body) }
-    status = client(staff_token).send("/students", request).status()
-    if status == 507 { return number }
-    if status != 201 { panic("an enrollment got neither 201 nor 507") }
-    number += 1
-  }
-}
 
 // The key is stored, so the write needs room even if its own row doesn't grow.
 fn post_with_key(token: Str, path: Url, key: Str) {
