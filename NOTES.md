@@ -16,7 +16,7 @@
 10. Only staff and I can replace my token.
 11. Once I've been shown that a swap has expired, it never moves anyone.
 12. Between `groups_due` and the draw, nobody starts or joins a group.
-13. When memory is too full to enroll a student, a swap can still be declined and a token replaced.
+13. However full memory is, and whatever keys others have used, I can replace my token and decline a swap, with or without a key.
 14. My group gets a suite only by a member's pick, or from a list that someone set while they were a member.
 15. Our list gets us its best suite that we could have picked when our turn started, however requests overlap and whether or not the server was up.
 16. Nobody outside my group can read or change our list.
@@ -75,7 +75,7 @@ A list gives no reason for passing over a suite, but sizes and vacancies are pub
 - No reply says that a swap has expired until that's saved. So just after `closes`, a request about swaps may wait a moment, and it gets a 5xx if the disk can't save anything.
 - A student's swaps are listed newest first.
 - If the last consent is refused because of an accessible suite, it isn't saved. The swap stays open, and that student can agree again later.
-- An `Idempotency-Key` counts toward its caller's 10,000 from when its write is saved until a moment over a day later. A refused write uses none.
+- An `Idempotency-Key` counts toward its caller's 10,000 from when its write is saved until a moment over a day later. A refused write uses none, and nor does one whose key there was no room to keep.
 - Ids have 1 to 64 lower-case letters, digits, hyphens or underscores, and names up to 200 bytes. A turn lasts from a second to a week.
 - A draw has up to 50,000 students. A suite or a group holds up to 50, and a group has up to 100 invitations out. A swap moves up to 100. A student proposes up to 100 swaps in all, and can have agreed to 10 open ones at a time. A last consent doesn't count, since it ends its swap.
 - A student who misses the reply to `POST /me/token` can't retry, since the old token has ended. Staff have to give them another.

@@ -71,6 +71,13 @@ To retry a write safely, send it with an `Idempotency-Key` header. For a day, a 
 
 Each caller, of any role, may use 10,000 keys in a day. A write with a further key gets 429 `too_many`, and changes nothing. Their writes with no key still work, and so do their retries with an earlier key. **Staff can enroll more than 10,000 students in a day by sending no keys.** A repeat then gets 409 `id_taken`, and `POST /students/:id/token` replaces a token whose reply was lost. There's no other rate limit.
 
+Once memory or the disk is full, writes that add data get 507. Four still work: `POST /me/token`, `POST /students/:id/token`, `PUT /schedule` and declining a swap. **If there's no room to keep its key, such a write goes ahead without keeping it,** and a repeat is then handled as a new request:
+- Staff's token replacement makes another token, and ends the first. A student's gets 401, since the token that sent it has ended.
+- `PUT /schedule` sets that schedule again, even over a later one.
+- A decline gets 409 `swap_ended`.
+
+Most removals, such as leaving a group, also work then. But once 77% of memory is used, they too get 507 if they have a new key, so send them with none. Keys that are already kept work as usual. `STET_MEMORY` sets the memory limit. If the log says at startup that it's small for the program, raise it, or a full server may give any request a 503.
+
 ## What's proved
 These are proved of every change that any route saves (src/rules.stet), taking the store library's word for how its tables work. Each is also checked before a change is saved.
 - A student joins or leaves a group only by their own request, or by a swap that they agreed to. Except by a swap, joining an existing group takes an invitation that hasn't expired. Only a member can send one, and it's for 72 hours.
@@ -120,11 +127,11 @@ The proofs below are about the functions that the handlers call, and about calls
 - That fair requests succeed, beyond what's said above of picks and consents. They're checked against a plain model.
 - Of lists: that one is saved as it was sent, that `or_any` finds the first suite by id if there is one, and that late groups' lists run in the order that they were started.
 - Of a group's choices: that none is left out, that the pages are in order and full, and that they wait for lists that are due. test/many_choices.stet pages through 50,000 suites.
-- That lists run on time and after an outage, and that reads and refusals wait until their results are saved. The scenes include 2,000 overdue lists, a slow or full disk, a power failure and a clock that's set back. The scripts in slow/, which the gate leaves out, have the built server draw and run 50,000.
+- That lists run on time and after an outage, and that reads and refusals wait until their results are saved. The scenes include 2,000 overdue lists, a slow or full disk, a power failure and a clock that's set back. Two scripts in slow/, which the gate leaves out, have the built server draw and run 50,000.
 - That a student's request means what it says. The rules show that only your own request adds you to a group or gives your consent, but not that it was an accept or an agree, and not a decline.
 - The rest of privacy: that no other write shows an approval, that a swap saves no trace of one, that no write tells a student where another lives, that no write shows another group's list, and that no reply says which suite another group has. Seven scenes each run with two different secrets, and outsiders have to get the same bytes from every route.
 - That a swap, or a group's list of invitations, is shown only to its own students, and that only they can decline the swap.
 - That an expiry is saved when `closes` comes (src/expiry.stet), and that reads and `swap_ended` refusals wait for it. The scenes include a slow disk, a power failure and a clock that's set back.
 - The other ways that invitations and swaps end, and the limits, including that an ended invitation frees its place, that an expired swap doesn't count as open, that long replies aren't kept for retries, and that a caller has 10,000 keys.
 - What survives crashes, a full disk and overlapping requests. test/largest.stet runs the largest lottery and the largest swap through the built server, and test/many_expired.stet extends `closes` after 100 MB of swaps have expired.
-- That a swap can still be declined, a token replaced, `closes` extended and lists run, when memory is too full to enroll a student (test/full_memory.stet).
+- That a swap can still be declined, a token replaced, `closes` extended and lists run, when memory is too full to enroll a student (test/full_memory.stet). That the first three still work, with or without a key, after thousands of other writes with new keys (test/tokens_when_full.stet, test/key_floods.stet, and slow/withdrawals_when_full.stet, which the gate leaves out).

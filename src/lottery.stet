@@ -7,6 +7,7 @@ import server/verbs { Verbs }
 import ./access { Staff }
 import ./scheduling
 import ./state { database, State }
+import ./writes
 
 pub fn add_routes(edit router: http.Router<Text>) {
   router.read("GET /lottery", show)
@@ -25,7 +26,7 @@ fn show(_: SignedIn<Text>, request: Request) -> LotteryView {
 pub fn view(state: State) -> LotteryView { LotteryView { turns: error.found(state.turns) } }
 
 fn draw(staff: Staff, request: Request) -> Response {
-  database.write(request, staff.caller, (state, tx) => {
+  writes.write(request, staff.caller, (state, tx) => {
     access.check_role(tx, :staff)
     if state.turns is not none {
       fail error.conflict("the lottery has been drawn", code: "already_drawn")

@@ -20,10 +20,10 @@ fn show(_: SignedIn<Text>, request: Request) -> Schedule {
 
 pub fn view(state: State) -> Schedule { error.found(state.schedule) }
 
+// Staff can extend `closes` even if expired swaps have filled memory.
 fn set(staff: Staff, request: Request, new: Schedule) -> Response {
-  turns.write(request, staff.caller, (state, tx) => {
+  turns.write_essential(request, staff.caller, (state, tx) => {
     access.check_role(tx, :staff)
-    tx.allow_when_full()  // Staff can extend `closes` even if expired swaps have filled memory.
     if state.turns is some(turns) {
       current = state.schedule else panic("the lottery isn't drawn without a schedule")
       if not is_fair_change(current, new, tx.now) {

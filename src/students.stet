@@ -8,6 +8,7 @@ import server/verbs { Verbs }
 import ./access { Official, Staff, Student }
 import ./paging { Listing, listing, Wanted }
 import ./state { database, Enrollment, Id, Name, State }
+import ./writes
 
 pub fn add_routes(edit router: http.Router<Text>) {
   router.write("POST /students", add)
@@ -25,7 +26,7 @@ pub data StudentView is Json { id: Text, name: Text }
 
 fn add(staff: Staff, request: Request, new: NewStudent) -> Response {
   token = auth.new_token()
-  database.write(request, staff.caller, (state, tx) => {
+  writes.write(request, staff.caller, (state, tx) => {
     access.check_role(tx, :staff)
     if state.students.has(new.id) {
       fail error.conflict("a student already has that id", code: "id_taken")
@@ -65,9 +66,10 @@ fn replace_own_token(student: Student, request: Request) -> Response {
 
 fn replace_token(caller: SignedIn<Text>, request: Request, id: Str) -> Response {
   token = auth.new_token()
-  database.write(request, caller, (state, tx) => {
+
+  // A stolen token has to be stopped even when memory is full.
+  writes.write_essential(request, caller, (state, tx) => {
     if id != tx.user_id { access.check_role(tx, :staff) }
-    tx.allow_when_full()  // A stolen token has to be stopped even then.
     is_enrolled = state.students.update(id, row => { row.token_hash = codec.hex(token.hash) })
     if not is_enrolled { fail error.not_found() }
     http.json_of(200, view(state, id)).with_token("token", token)

@@ -10,6 +10,7 @@ import ./paging { Listing, listing, Wanted }
 import ./state { database, Membership, State, Swap }
 import ./terms { gain, Move, Moves }
 import ./turns
+import ./writes
 
 pub fn add_routes(edit router: http.Router<Text>) {
   router.write("POST /swaps", propose)
@@ -106,7 +107,7 @@ fn propose(student: Student, request: Request, proposal: Proposal) -> Response {
 // The last student's consent and everyone's move are one change. If the move is refused, that
 // consent isn't saved either, and can be given again later.
 fn agree(student: Student, request: Request, id: Str) -> Response {
-  database.write(request, student.caller, (state, tx) => {
+  writes.write(request, student.caller, (state, tx) => {
     http.json_of(200, give_consent(edit state, tx.user_id, id, tx.now))
   }) catch refusal {
     fail once_final(refusal, id)
@@ -310,9 +311,9 @@ spec fn only_supersedes(before: State, after: State, except: Text?) -> Bool {
   }
 }
 
+// Consent can always be taken back.
 fn decline(student: Student, request: Request, id: Str) -> Response {
-  database.write(request, student.caller, (state, tx) => {
-    tx.allow_when_full()  // Consent can always be taken back.
+  writes.write_essential(request, student.caller, (state, tx) => {
     var swap = swap_for(state, tx.user_id, id)
     check_is_open(state, swap, tx.now)
     swap.status = :declined

@@ -5,8 +5,9 @@ import tasks
 import server/http { Request, Response, SignedIn }
 import server/marks
 import server/rules
-import server/saved_state
+import server/saved_state { Tx }
 import ./state { database, Group, ListStatus, State, WishList }
+import ./writes
 
 // The lists, the schedule or the clock may change at any time.
 const check_interval = 1s
@@ -45,22 +46,43 @@ pub fn read_with_time<T: Copy + Owned>(
   saved_state.read(request, saved, state => view(state, now))
 }
 
-// `database.write`, for a change that could affect a list's result, or depend on it. Only the
+// `writes.write`, for a change that could affect a list's result, or depend on it. Only the
 // change itself can tell that no list is due, since a turn may start while it's in line.
 pub fn write(
   request: Request,
   caller: SignedIn<Text>,
   change: saved_state.Edit<State, Response>,
 ) -> Response {
-  loop {
-    return database.write(request, caller, (state, tx) => {
-      if is_any_due(state, tx.now) {
-        tx.rollback()  // This lets the request write again.
-        fail error.conflict("a list has to run first", code: "list_due")
-      }
+  after_due_lists(() => writes.write(request, caller, (state, tx) => {
+    check_none_is_due(state, edit tx)
+    change(edit state, edit tx)
+  }))
+}
 
+// `writes.write_essential`, for such a change.
+pub fn write_essential(
+  request: Request,
+  caller: SignedIn<Text>,
+  change: saved_state.Edit<State, Response>,
+) -> Response {
+  write(request, caller, change) catch error.Error { status: 507, .. } {
+    after_due_lists(() => writes.write_without_key(caller, (state, tx) => {
+      check_none_is_due(state, edit tx)
       change(edit state, edit tx)
-    }) catch error.Error { code: "list_due", .. } {
+    }))
+  }
+}
+
+fn check_none_is_due(state: State, edit tx: Tx) {
+  if is_any_due(state, tx.now) {
+    tx.rollback()  // This lets the request write again.
+    fail error.conflict("a list has to run first", code: "list_due")
+  }
+}
+
+fn after_due_lists(attempt: fn() -> Response fails error.Error) -> Response {
+  loop {
+    return attempt() catch error.Error { code: "list_due", .. } {
       // The background task may see nothing due, since `tx.now` ignores a small step back of the
       // clock.
       run_batch()

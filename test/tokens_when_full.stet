@@ -19,6 +19,8 @@ fn main() {
   picking_opens = open_swaps()
   tokens = tasks.map_index(movers, max_tasks: 16, i => house_alone(i))
   swap = propose_ring(tokens[99], 0, movers)
+  early = propose_ring(tokens[98], 98, 2)
+  first_reply = with_status(200, send(tokens[98], "POST", "/swaps/{early}/decline", "early")).body
   fill_with_swaps(tokens)
 
   var renewed = tasks.map_index(10, i => {
@@ -35,6 +37,13 @@ fn main() {
   extended = schedule(picking_opens, 1, closes_after: 48h)
   _ = with_status(200, send(staff_token, "PUT", "/schedule", new_key(), extended))
   _ = with_status(200, send(tokens[12], "POST", "/swaps/{swap}/decline", new_key()))
+
+  // A key that was kept while there was room still works.
+  if send(tokens[98], "POST", "/swaps/{early}/decline", "early").body != first_reply {
+    panic("a repeat didn't get the first reply")
+  }
+
+  _ = with_status(409, send(tokens[98], "POST", "/me/token", "early"))
 
   for token in tokens[..renewed.size] { expect_ended(token) }
   _ = exec.stop(server, :kill, 0s)
