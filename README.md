@@ -39,7 +39,7 @@ The list runs once, when the turn starts. The group takes the first listed suite
 
 The reply, and `GET /group/wishes`, give `{"suites", "or_any", "set_by", "status"}`. The status is `none` if there's no list, `waiting` until it runs, and then `granted` or `unmet` for good. A waiting list ends, as if cleared, when its author (`set_by`) leaves. Otherwise it stays with the group as members come and go, and only current members can read it. Staff see just the status, as `"wishes"` in `GET /groups`. NOTES.md says what someone can work out from a result.
 
-Once a turn has started, requests that could affect or show its list's result wait until that's saved. If the server was down, overdue lists run in turn order when it's back, each judged as of its own turn's start. The most that there can be, 50,000, took 10 to 15 seconds on four cores.
+Once a turn has started, requests that could affect or show its list's result wait until that's saved. If the disk can't save anything, the server tries again each second, as it does for the expiry of swaps. If the server was down, overdue lists run in turn order when it's back, each judged as of its own turn's start. The most that there can be, 50,000, took 10 to 15 seconds on four cores.
 
 ## Routes
 | Who | Route | Body, or what it does |
@@ -132,6 +132,7 @@ The proofs below are about the functions that the handlers call, and about calls
 - The rest of privacy: that no other write shows an approval, that a swap saves no trace of one, that no write tells a student where another lives, that no write shows another group's list, and that no reply says which suite another group has. Seven scenes each run with two different secrets, and outsiders have to get the same bytes from every route.
 - That a swap, or a group's list of invitations, is shown only to its own students, and that only they can decline the swap.
 - That an expiry is saved when `closes` comes (src/expiry.stet), and that reads and `swap_ended` refusals wait for it. The scenes include a slow disk, a power failure and a clock that's set back.
+- That due lists and expiries start being saved within 5 seconds of a disk fault's end, with nobody writing. The faults last up to 400 seconds.
 - The other ways that invitations and swaps end, and the limits, including that an ended invitation frees its place, that an expired swap doesn't count as open, that long replies aren't kept for retries, and that a caller has 10,000 keys.
 - What survives crashes, a full disk and overlapping requests. test/largest.stet runs the largest lottery and the largest swap through the built server, and test/many_expired.stet extends `closes` after 100 MB of swaps have expired.
 - That a swap can still be declined, a token replaced, `closes` extended and lists run, when memory is too full to enroll a student (test/full_memory.stet). That the first three still work, with or without a key, after thousands of other writes with new keys (test/tokens_when_full.stet, test/key_floods.stet, and slow/withdrawals_when_full.stet, which the gate leaves out).

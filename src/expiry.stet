@@ -9,14 +9,16 @@ import ./state { database, State }
 // The schedule or the clock may change at any time.
 const check_interval = 1s
 
-// Runs for as long as the server does.
+// Runs for as long as the server does. If it failed, it would be restarted up to a minute later.
 pub fn save_when_due() {
   loop {
     if is_due(database.state(), Clock.now()) {
       database.change(rules.no_caller(), (state, tx) => {
         tx.allow_when_full()  // Replies are waiting for this.
         state.expire_swaps_if_closed(tx.now)
-      })
+      }) catch e {
+        Log.line("couldn't save the expiry of the open swaps: {e}")
+      }
     }
 
     if tasks.sleep(time_to_next_check(database.state(), Clock.now())) is not :woke { return }

@@ -140,7 +140,6 @@ test "while an expiry can't be saved, a swap is shown as neither open nor expire
     expect consent(bo, id).status() == 503
 
     set_disk_fault(:ok)
-    wait(2m)
     expect status_of(ann, id) == "expired"
   })
 }

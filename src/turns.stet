@@ -15,11 +15,18 @@ const check_interval = 1s
 // A change has to end within about a second, and a list's cost grows with its group.
 const students_per_change = 500
 
-// Runs for as long as the server does.
+// Runs for as long as the server does. If it failed, it would be restarted up to a minute later.
 pub fn run_lists_when_due() {
   loop {
-    if is_any_due(database.state(), Clock.now()) { run_batch() }
-    if tasks.sleep(time_to_next_check(database.state(), Clock.now())) is not :woke { return }
+    pause = {
+      if is_any_due(database.state(), Clock.now()) { run_batch() }
+      time_to_next_check(database.state(), Clock.now())
+    } catch e {
+      Log.line("couldn't save the lists that are due: {e}")
+      check_interval
+    }
+
+    if tasks.sleep(pause) is not :woke { return }
   }
 }
 

@@ -326,7 +326,6 @@ test "while a list's result can't be saved, nothing shows it or gets ahead of it
     expect bo.get("/me").status() == 200
 
     set_disk_fault(:ok)
-    wait(2m)
     expect results([bo]) == "granted oak"
   })
 }
