@@ -1,8 +1,8 @@
 import json
-import server/scenarios
+import server/scenarios { kill, move_clock, start }
 import ./campus {
   draw_lottery, enroll, form_group, go_to, march, outcome, put_schedule, staff, usual_schedule,
-  with_server,
+  with_server, choose, put_suite, wish,
 }
 
 with scenarios
@@ -41,6 +41,35 @@ test "after the draw, turns can be moved only while they're all to come, and hav
     expect outcome(put_schedule(Schedule { ..usual, turn_seconds: 60 })) == "409 turns_fixed"
     expect outcome(put_schedule(Schedule { ..usual, picking_opens: march(3) + 1h }))
       == "409 turns_fixed"
+    expect outcome(put_schedule(Schedule { ..usual, closes: march(20) })) == "200"
+  })
+}
+
+test "turns stay fixed after a pick or a list's result, though the clock is set back" {
+  picks = each(true, false)
+  with_server(() => {
+    ann = enroll("ann")
+    _ = form_group([ann])
+    expect put_suite("oak", 1).status() == 201 and put_suite("fir", 2).status() == 201
+    if not picks { expect wish(ann, "fir").status() == 200 }
+    draw_lottery()
+    go_to(march(3) + 1m)
+    if picks {
+      expect choose(ann, "oak").status() == 200
+    } else {
+      expect ann.get("/group/wishes").text_at("status") == "unmet"
+    }
+
+    move_clock(-1h)
+    usual = usual_schedule()
+    for _ in 0..2 {
+      expect outcome(put_schedule(Schedule { ..usual, picking_opens: march(3) + 1h }))
+        == "409 turns_fixed"
+      expect outcome(put_schedule(Schedule { ..usual, turn_seconds: 60 })) == "409 turns_fixed"
+      kill()
+      start([])
+    }
+
     expect outcome(put_schedule(Schedule { ..usual, closes: march(20) })) == "200"
   })
 }
