@@ -151,6 +151,12 @@ pub State is saved_state.Stored {
     )
     proved require with_author
 
+    fixed = tx.keeps_rule(
+      "whatever the clock says, turns don't move once one has been used",
+      used_turns_stay_put(before, after),
+    )
+    proved require fixed
+
     by_coordinator = tx.keeps_rule(
       "only the coordinator changes approvals",
       tx.role == Int(Role.coordinator) or keeps_approvals(before, after),
@@ -291,6 +297,22 @@ fn turns_stay_put(before: State, after: State, now: Moment) -> Bool {
   new = after.schedule else return false
   (new.picking_opens, new.turn_seconds) == (was.picking_opens, was.turn_seconds)
     or (now < was.picking_opens and now < new.picking_opens)
+}
+
+// No turn is used before the draw, but a proof starts from any rows at all.
+fn used_turns_stay_put(before: State, after: State) -> Bool {
+  if before.turns is none or turn_times(after) == turn_times(before) { return true }
+  for row in before.groups.all() {
+    group = row.value()
+    if group.suite is not none or group.list is some(:granted | :unmet) { return false }
+  }
+
+  true
+}
+
+fn turn_times(state: State) -> (Moment, Int)? {
+  schedule = try state.schedule
+  (schedule.picking_opens, schedule.turn_seconds)
 }
 
 fn turns_fit(before: State, after: State) -> Bool {

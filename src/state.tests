@@ -316,6 +316,20 @@ fn granting(before: State, suite: Text, now: Int) -> Text {
   broken_rule(before, "", state => state.settle("solo", :granted, suite), now)
 }
 
+test "whatever the clock says, turns don't move once one has been used" {
+  rule = "whatever the clock says, turns don't move once one has been used"
+  usual = sample_schedule()
+  new = each(Schedule { ..usual, picking_opens: at(110) }, Schedule { ..usual, turn_seconds: 20 })
+  var picked = drawn(), unmet = waiting_for(["double"])
+  picked.house("solo", "single")
+  unmet.settle("solo", :unmet)
+  expect rescheduling(waiting_for(["double"]), new, 70) == ""
+  for before in [picked, unmet] {
+    expect rescheduling(before, new, 70) == rule
+    expect rescheduling(before, Schedule { ..usual, closes: at(500) }, 70) == ""
+  }
+}
+
 test "a list wins only what it asked for, and could have had when its turn started" {
   rule = "a group picks for itself, in its turn"
   for (now, expected) in [(109, rule), (110, ""), (400, "")] {
