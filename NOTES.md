@@ -56,12 +56,13 @@ A list gives no reason for passing over a suite, but sizes and vacancies are pub
 - **A student gets a place in a suite, and not a bed by name.** Its residents share out the rooms, since giving out the accessible one would show who is approved.
 - **Someone who swaps into a group may read its list.** What they can work out from it is under "What someone can work out from a list's result".
 - **A list that's sent just before the turn needn't show in reads until it's saved.** It counts, and no write gets ahead of it, but until it's saved and its sender is answered, reads show things as they were without it.
+- **Beyond the rules above, the server trusts its clock.** README.md says what a wrong one can do.
 - **One data folder holds one draw.** The next spring's starts with a new folder.
 
 ### The rest
 - Staff can change or remove a suite only while it's vacant.
 - A schedule's times go in the order `groups_due`, `picking_opens`, `swaps_open`, `closes`, and the cutoff may be at any time. Every turn has to end by `swaps_open`.
-- After the draw, `picking_opens` and `turn_seconds` can change only while the old and the new `picking_opens` are both still to come. The other times can still change.
+- After the draw, `picking_opens` and `turn_seconds` can change only while the old and the new `picking_opens` are both still to come, and never while any group has a suite or a list that has run, whatever the clock says. The other times can still change.
 - From `groups_due` until the draw, starting a group or accepting an invitation gets 409 `past_groups_due`. That comes after `no_invitation` and `group_full`, and `already_in_group` comes last of all. Students can still leave, invite, decline and withdraw. With no schedule there's no deadline, and before the draw staff can reopen the groups by moving `groups_due` later.
 - Moving the cutoff, or withdrawing an approval, takes nobody's suite away.
 - A student has to leave one group before accepting an invitation to another. Nobody can remove a member, and a group with a suite can be left only by a swap.

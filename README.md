@@ -14,6 +14,8 @@ Each setting is a list of `name:token` pairs with commas between. Use long rando
     curl 127.0.0.1:8080/students -H "$staff" --json '{"id": "ann", "name": "Ann Lee"}'
     curl -X POST 127.0.0.1:8080/group -H 'Authorization: Bearer TOKEN'    # the token in the last reply
 
+**Keep the machine's clock right.** The server trusts it. One that's ahead can run lists early, for good, and one that's set back can revive an invitation that had expired.
+
 ## How a draw goes
 1. **Staff** enroll the students, enter the suites and set the schedule. **The coordinator** approves students who need an accessible room.
 2. **Students form groups.** Someone who wants to live alone starts a group of one. Any member may invite, or pick, for the group. An invitation ends after 72 hours, or when its sender leaves, or when the group gets a number or a suite. From `groups_due` until the draw, nobody can start or join a group.
@@ -84,7 +86,7 @@ These are proved of every change that any route saves (src/rules.stet), taking t
 - From `groups_due` until the draw, no group is started, and nobody joins one. The proof leaves out joining by a swap, since nobody has a suite to swap yet.
 - The lottery is drawn between `groups_due` and `picking_opens`, and numbers all of the groups from 1, with no gaps or ties.
 - A group's number doesn't change after the draw, and there's no second draw. A group lasts until it's empty, and one with a number gains members only by a swap.
-- After the draw, turns can be moved only before picking opens, and only so that it opens in the future. Every turn ends by `swaps_open`.
+- After the draw, turns can be moved only before picking opens, and only so that it opens in the future. Whatever the clock says, they aren't moved while a group has a suite or a list that has run. Every turn ends by `swaps_open`.
 - A group gets a suite only once its turn has started, either from its own list or at a member's request before `closes`. It takes one vacant suite, fills it exactly, and keeps it. From then on the suite's details and the group's size stay the same.
 - Only a member changes a group's list, in their own name, and before its turn starts. After that it's removed only when the last member leaves.
 - When a student leaves a group, its list ends if it's waiting and they set it, and is otherwise unchanged for those who stay. The proof leaves out leaving by a swap, since a group that has a suite has no list waiting.

@@ -26,7 +26,7 @@ fn set(staff: Staff, request: Request, new: Schedule) -> Response {
     access.check_role(tx, :staff)
     if state.turns is some(turns) {
       current = state.schedule else panic("the lottery isn't drawn without a schedule")
-      if not is_fair_change(current, new, tx.now) {
+      if not is_fair_change(state, current, new, tx.now) {
         fail error.conflict(
           "turns can be moved only while they're all to come",
           code: "turns_fixed",
@@ -45,10 +45,19 @@ fn set(staff: Staff, request: Request, new: Schedule) -> Response {
 }
 
 // Once groups have their turns, none may find that theirs has begun or passed without notice.
-fn is_fair_change(current: Schedule, new: Schedule, now: Moment) -> Bool {
+fn is_fair_change(state: State, current: Schedule, new: Schedule, now: Moment) -> Bool {
   keeps_turns =
     new.picking_opens == current.picking_opens and new.turn_seconds == current.turn_seconds
-  keeps_turns or (now < current.picking_opens and now < new.picking_opens)
+  keeps_turns
+    or (now < current.picking_opens and now < new.picking_opens and not has_picking_begun(state))
+}
+
+fn has_picking_begun(state: State) -> Bool {
+  for row in state.groups.all() {
+    if row.value().has_used_turn() { return true }
+  }
+
+  false
 }
 
 pub fn check_turns_fit(schedule: Schedule, turns: Int) {

@@ -72,6 +72,9 @@ pub fn Group.place(self) -> Int { @number else Int.max_value() }
 // If one with a number did, students could draw a number each, and then all join the best.
 pub fn Group.takes_members(self) -> Bool { @number is none and @suite is none }
 
+// This shows that its turn has started, even if the clock has since been set back.
+pub fn Group.has_used_turn(self) -> Bool { @suite is not none or @list is some(:granted | :unmet) }
+
 pub fn Group.list_status(self) -> Text {
   if @list is some(status) { status.name } else { "none" }
 }

@@ -56,9 +56,6 @@ fn set(student: Student, request: Request, new: NewList) -> Response {
   })
 }
 
-// A suite or a list's result shows that it has, even if the clock has since been set back.
 fn has_turn_started(state: State, group: Group, now: Moment) -> Bool {
-  group.suite is not none
-    or group.list is some(:granted | :unmet)
-    or (state.turn_starts(group) is some(starts) and starts <= now)
+  group.has_used_turn() or (state.turn_starts(group) is some(starts) and starts <= now)
 }
