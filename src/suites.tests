@@ -27,6 +27,23 @@ test "a suite has 1 to 50 beds and a plain id" {
   })
 }
 
+test "entering a suite with a bad id says what an id must be" {
+  with_server(() => {
+    for id in ["Elm-1", "elm%201", "a".repeat(65)] {
+      refused = put_suite(id, 1)
+      expect outcome(refused) == "400 bad_request"
+      expect refused.text_at("message")
+        == "id: must be 1 to 64 lower-case letters, digits, hyphens or underscores"
+    }
+
+    expect suite_ids(staff().get("/suites")) == ""
+    expect put_suite("a".repeat(64), 1).status() == 201
+    body = `{"name":"Elm","beds":2,"accessible":false}`
+    expect outcome(enroll("ann").put("/suites/Elm-1", body)) == "403 wrong_role"
+    expect staff().delete("/suites/Elm-1").status() == 404
+  })
+}
+
 test "only staff enter suites" {
   with_server(() => {
     body = `{"name":"Elm","beds":2,"accessible":false}`
