@@ -1,3 +1,4 @@
+import json
 import tasks
 import server/scenarios { TestClient, anonymous, kill, set_disk_fault, start }
 import ./campus {
@@ -41,6 +42,24 @@ test "entering a suite with a bad id says what an id must be" {
     body = `{"name":"Elm","beds":2,"accessible":false}`
     expect outcome(enroll("ann").put("/suites/Elm-1", body)) == "403 wrong_role"
     expect staff().delete("/suites/Elm-1").status() == 404
+  })
+}
+
+// Any other path isn't one of a suite, or is refused before it reaches a route.
+type Segment = Text
+  where 1 <= it.size <= 100
+    and it != "."
+    and it != ".."
+    and it.bytes.all(byte => byte >= ' ' and byte != 127 and byte != '/')
+
+test "a suite's id is judged as a student's is, in the same words" (id: Segment, is_named: Bool) {
+  with_server(() => {
+    name = if is_named { "Name" } else { "" }
+    enrolled = staff().post("/students", json.object().put("id", id).put("name", name).finish())
+    body = json.object().put("name", name).put("beds", 1).put("accessible", false).finish()
+    entered = staff().put("/suites/{id.percent_encode()}", body)
+    expect entered.status() == enrolled.status()
+    expect entered.status() == 201 or entered.body == enrolled.body
   })
 }
 
