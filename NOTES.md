@@ -77,6 +77,6 @@ A list gives no reason for passing over a suite, but sizes and vacancies are pub
 - A student's swaps are listed newest first.
 - If the last consent is refused because of an accessible suite, it isn't saved. The swap stays open, and that student can agree again later.
 - An `Idempotency-Key` counts toward its caller's 10,000 from when its write is saved until a moment over a day later. A refused write uses none, and nor does one whose key there was no room to keep.
-- Ids have 1 to 64 lower-case letters, digits, hyphens or underscores, and names up to 200 bytes. A turn lasts from a second to a week.
+- Ids have 1 to 64 lower-case letters, digits, hyphens or underscores, and names up to 200 bytes. Entering a suite with any other id gets 400, as enrolling a student does. Elsewhere in a path, one gets 404. A turn lasts from a second to a week.
 - A draw has up to 50,000 students. A suite or a group holds up to 50, and a group has up to 100 invitations out. A swap moves up to 100. A student proposes up to 100 swaps in all, and can have agreed to 10 open ones at a time. A last consent doesn't count, since it ends its swap.
 - A student who misses the reply to `POST /me/token` can't retry, since the old token has ended. Staff have to give them another.

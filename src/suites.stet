@@ -95,7 +95,14 @@ pub fn no_pick_is_left_out(
   proof_only(is_offered)
 }
 
-fn enter(staff: Staff, request: Request, id: Id, body: SuiteBody) -> Response {
+// As a parameter, an `Id` that doesn't fit would get 404. The body is read after it's checked.
+fn enter(staff: Staff, request: Request, id: Str, sent: http.Later<SuiteBody>) -> Response {
+  _ = error.check_field(
+    "id",
+    Id.of(id),
+    "must be 1 to 64 lower-case letters, digits, hyphens or underscores",
+  )
+  body = sent.read()
   turns.write(request, staff.caller, (state, tx) => {
     access.check_role(tx, :staff)
     check_vacant(state, id)

@@ -24,7 +24,7 @@ test "staff enter a suite, and correct it after a crash" {
 test "a suite has 1 to 50 beds and a plain id" {
   with_server(() => {
     expect [0, 1, 50, 51].map(beds => put_suite("s{beds}", beds).status()) == [400, 201, 201, 400]
-    expect put_suite("Elm", 2).status() == 404
+    expect put_suite("Elm", 2).status() == 400
   })
 }
 
