@@ -1,7 +1,7 @@
 # Notes
 
 ## Open questions about the spec
-- **Is it right that `GET /group/suites` offers accessible suites to every group that fits them, even before the cutoff?** The ticket asks for the suites that a group could pick, and until the cutoff that depends on approvals. Following it there would let any member, or staff with a student's token, read an approval just by looking, which breaks rule 6. Hiding those suites from everyone would break rule 17 for the students who need them. So the route ignores approvals, and a group with no approved member may be offered a suite whose pick gets 409 `suite_reserved`. An exact answer would take a change to rule 6.
+- **When memory is all but gone, should a keyed removal be refused, or go ahead without its key?** Leaving a group, withdrawing an invitation and the like still work when memory is full, and their keys could take the last of it, which would break rule 13. The ticket lets only four writes drop their key. So from 77% of memory, any other write with a new key gets 507, and a removal works if it's sent with none.
 
 ## Rules that must always hold
 1. I'm never put in a group unless I agreed to it.
@@ -56,6 +56,10 @@ A list gives no reason for passing over a suite, but sizes and vacancies are pub
 - **A student gets a place in a suite, and not a bed by name.** Its residents share out the rooms, since giving out the accessible one would show who is approved.
 - **Someone who swaps into a group may read its list.** What they can work out from it is under "What someone can work out from a list's result".
 - **A list that's sent just before the turn needn't show in reads until it's saved.** It counts, and no write gets ahead of it, but until it's saved and its sender is answered, reads show things as they were without it.
+- **`GET /group/suites` offers accessible suites whoever is approved.** Otherwise looking would show an approval, against rule 6. So a group with no approved member may be offered a suite whose pick gets 409 `suite_reserved`.
+- **`or_any` never takes an accessible suite,** even for a student who needs one.
+- **Staff can't pause the turns for an outage, undo a pick, or free a bed.** Before picking opens, they may bring the turns forward at any notice.
+- **`GET /healthz` doesn't show whether anything can be saved.**
 - **Beyond the rules above, the server trusts its clock.** README.md says what a wrong one can do.
 - **One data folder holds one draw.** The next spring's starts with a new folder.
 

@@ -39,6 +39,8 @@ It may name any existing suite, and holds none. `[]` with `false` clears it. Ref
 
 The list runs once, when the turn starts. The group takes the first listed suite that it could pick by hand at that moment. Failing that, with `or_any`, it takes the first vacant suite by id that it fills exactly and that isn't accessible. If it gets nothing, it can still pick by hand. Late groups' lists run in the order that those groups were started.
 
+**If you need an accessible suite, list it by name.** `or_any` never takes one, and may give you an ordinary suite, which you could then leave only by a swap.
+
 The reply, and `GET /group/wishes`, give `{"suites", "or_any", "set_by", "status"}`. The status is `none` if there's no list, `waiting` until it runs, and then `granted` or `unmet` for good. A waiting list ends, as if cleared, when its author (`set_by`) leaves. Otherwise it stays with the group as members come and go, and only current members can read it. Staff see just the status, as `"wishes"` in `GET /groups`. NOTES.md says what someone can work out from a result.
 
 Once a turn has started, requests that could affect or show its list's result wait until that's saved. If the disk can't save anything, the server tries again each second, as it does for the expiry of swaps. If the server was down, overdue lists run in turn order when it's back, each judged as of its own turn's start. The most that there can be, 50,000, took 10 to 15 seconds on four cores.
@@ -67,7 +69,7 @@ Once a turn has started, requests that could affect or show its list's result wa
 | | `POST /swaps` | `{"moves": [{"student", "from", "to"}, …]}`, where `from` and `to` are suites |
 | | `GET /swaps`, `GET /swaps/:id`, `POST /swaps/:id/agree` or `/decline` | Those that you're in |
 
-A list is `{"items", "next"}`, and `?from=NEXT` gets its next page. A refusal is `{"error", "message"}`. `GET /healthz` needs no token.
+A list is `{"items", "next"}`, and `?from=NEXT` gets its next page. A refusal is `{"error", "message"}`. `GET /healthz` needs no token. It shows that the server is up, and not whether anything can be saved.
 
 To retry a write safely, send it with an `Idempotency-Key` header. For a day, a repeat gets the first reply, or 409 `already_done` if that had a token or was over 2,000 bytes.
 
