@@ -75,12 +75,12 @@ To retry a write safely, send it with an `Idempotency-Key` header. For a day, a 
 
 Each caller, of any role, may use 10,000 keys in a day. A write with a further key gets 429 `too_many`, and changes nothing. Their writes with no key still work, and so do their retries with an earlier key. **Staff can enroll more than 10,000 students in a day by sending no keys.** A repeat then gets 409 `id_taken`, and `POST /students/:id/token` replaces a token whose reply was lost. There's no other rate limit.
 
-Once memory or the disk is full, writes that add data get 507. Four still work: `POST /me/token`, `POST /students/:id/token`, `PUT /schedule` and declining a swap. **If there's no room to keep its key, such a write goes ahead without keeping it,** and a repeat is then handled as a new request:
+Once memory is full, writes that add data get 507. Four still work: `POST /me/token`, `POST /students/:id/token`, `PUT /schedule` and declining a swap. On a full disk, they work only while the store's small reserve lasts. **If there's no room to keep its key, such a write goes ahead without keeping it,** and a repeat is then handled as a new request:
 - Staff's token replacement makes another token, and ends the first. A student's gets 401, since the token that sent it has ended.
 - `PUT /schedule` sets that schedule again, even over a later one.
 - A decline gets 409 `swap_ended`.
 
-Most removals, such as leaving a group, also work then. But once 77% of memory is used, they too get 507 if they have a new key, so send them with none. Keys that are already kept work as usual. `STET_MEMORY` sets the memory limit. If the log says at startup that it's small for the program, raise it, or a full server may give any request a 503.
+Most removals, such as leaving a group, also work when memory is full. But once 77% of memory is used, they too get 507 if they have a new key, so send them with none. Keys that are already kept work as usual. `STET_MEMORY` sets the memory limit. If the log says at startup that it's small for the program, raise it, or a full server may give any request a 503.
 
 ## What's proved
 These are proved of every change that any route saves (src/rules.stet), taking the store library's word for how its tables work. Each is also checked before a change is saved.
@@ -106,7 +106,7 @@ The proofs below are about the functions that the handlers call, and about calls
 
 **The lottery is even** (src/lottery.stet), if the system's random numbers are. The groups' numbers depend only on how many groups there are and on one set of rolls, and no two sets of rolls give the same order. That there are as many sets as orders is left to arithmetic.
 
-**`already_in_group` is the only thing in the way** (src/invitations.stet). If starting a group or accepting an invitation gets that refusal, the same request at the same moment wouldn't be refused had the student been in no group. That leaves aside whether there's room to save it.
+**`already_in_group` is given only if leaving would help** (src/invitations.stet). If starting a group or accepting an invitation gets it, the same request at the same moment wouldn't be refused had the student been in no group. That leaves aside whether there's room to save it.
 
 **A fair pick is accepted** (src/picks.stet). A pick succeeds exactly when it meets the rules above, and gets the suite that it asked for.
 
