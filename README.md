@@ -1,13 +1,13 @@
 # Group Room Draw
 
-An HTTP service for a college housing lottery. Students form groups by consent, pick suites in turn, by hand or from a ranked list, and trade places by all-or-nothing swaps. SPEC.md has the brief, and NOTES.md the rules and what the owner has settled.
+An HTTP service for a college housing lottery. Students form groups by consent, pick suites in turn, by hand or from a ranked list, and trade places by all-or-nothing swaps. SPEC.md has the brief, and NOTES.md has the rules.
 
 ## Running it
 
     stet build
     STAFF_TOKENS=sam:[REDACTED] COORDINATOR_TOKENS=cleo:coordinator-token-0123456789 tmp/main
 
-Each setting is a list of `name:token` pairs with commas between. Use long random tokens of your own. It listens on `HOST` (127.0.0.1) and `PORT` (8080), and keeps its data in the folder `DATA` (data).
+Each setting is a list of `name:token` pairs with commas between. Use long random tokens of your own. It listens on `HOST` (127.0.0.1) and `PORT` (8080), and keeps its data in the folder `DATA` (data). One data folder holds one draw, so start next spring's with a new one.
 
     staff='Authorization: Bearer [REDACTED]'
     curl -X PUT 127.0.0.1:8080/suites/elm-1 -H "$staff" --json '{"name": "Elm 1", "beds": 2, "accessible": false}'
@@ -23,7 +23,7 @@ Each setting is a list of `name:token` pairs with commas between. Use long rando
 4. **Groups pick,** by hand or from a list (below). Number 1's turn starts at `picking_opens`, and another starts every `turn_seconds`. A group that misses its turn can pick at any time until `closes`, but later groups don't wait for it. Students who are left over, or whose group fits no suite, can form new groups, which may all pick once the last turn is over.
 5. **Students swap,** from `swaps_open` until `closes`. A proposal says who moves from where to where, and counts as its proposer's consent. Everyone moves when the last of them agrees, and becomes a member of the group in their new suite. Until then, any of them can decline it. A swap that's still open at `closes` has expired for good, even if staff then extend `closes`.
 
-Until `accessible_cutoff`, a pick or a swap is refused if it would give an accessible suite to a group with no approved member.
+Until `accessible_cutoff`, a pick or a swap is refused if it would give an accessible suite to a group with no approved member. Staff can't pause the turns for an outage, undo a pick, or free a bed.
 
 ## A group's choices
 `GET /group/suites` gives a member the vacant suites that their group, as it is now, fills exactly. Its items, their order and its pages are as in `GET /suites`, and every page but the last is full. It works before or after the draw, with or without a schedule, and holds no suite. One that's on a waiting list is offered until it's taken. A group that has a suite gets no items, and from `closes` on, so does every group. A student with no group gets 404 `no_group`.
