@@ -31,6 +31,12 @@ pub fn outcome(reply: Reply) -> Text {
   }
 }
 
+// A refusal's `outcome` and its message.
+pub fn wording(reply: Reply) -> Text { "{outcome(reply)}: {reply.text_at("message")}" }
+
+pub const unknown_suite = "404 no_suite: no suite has that id"
+pub const unknown_student = "404 no_student: no student has that id"
+
 pub fn put_suite(id: Str, beds: Int, accessible: Bool = false) -> Reply {
   body = json.object().put("name", "Suite {id}").put("beds", beds).put("accessible", accessible)
   staff().put("/suites/{id}", body.finish())

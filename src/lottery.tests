@@ -3,7 +3,7 @@ import time
 import server/scenarios { kill, start }
 import ./campus {
   enroll, form_group, go_to, join, march, outcome, put_schedule, send_invitation, staff,
-  usual_schedule, with_server,
+  usual_schedule, wish, with_server,
 }
 import ./schedule { Schedule }
 
@@ -89,5 +89,26 @@ test "a group with a number can shrink but not grow, and one formed later goes l
     _ = form_group([bo, cy])
     expect bo.get("/group").json_at("number") == "null"
     expect time.parse(bo.get("/group").text_at("turn_starts")) == march(3) + 10m
+  })
+}
+
+test "a group that everyone leaves keeps its turn, which still has to fit" {
+  with_server(() => {
+    students = [enroll("ann"), enroll("bo")]
+    for student in students { _ = form_group([student]) }
+    campus.draw_lottery()
+    [first, second] = students.sorted_by(it => it.get("/group").int_at("number")) else panic("two")
+    expect wish(first, "", or_any: true).status() == 200 and first.delete("/group").status() == 204
+    expect first.get("/lottery").int_at("turns") == 2
+    stayed = second.get("/group")
+    expect stayed.int_at("number") == 2
+    expect time.parse(stayed.text_at("turn_starts")) == march(3) + 10m
+
+    late = first.post("/group", "")
+    expect late.json_at("number") == "null"
+    expect time.parse(late.text_at("turn_starts")) == march(3) + 20m
+    expect first.get("/group/wishes").text_at("status") == "none"
+    too_soon = Schedule { ..usual_schedule(), swaps_open: march(3) + 20m - 1s }
+    expect outcome(put_schedule(too_soon)) == "409 turns_dont_fit"
   })
 }

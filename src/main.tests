@@ -5,7 +5,7 @@ import server/scenarios { anonymous, move_clock }
 import ./access { Role }
 import ./campus {
   choose, consent, coordinator, draw_lottery, enroll, form_group, go_to, march, offer, outcome,
-  put_suite, send_invitation, staff, wish, with_server,
+  put_suite, send_invitation, staff, unknown_student, unknown_suite, wish, with_server, wording,
 }
 
 // A new GET also needs a case in privacy.stet.
@@ -78,6 +78,23 @@ test "the server won't start if staff have a coordinator's token" with scenarios
   scenarios.run(main, autostart: false, settings: shared_token, () => {
     ended = scenarios.run_command("")
     expect ended.exit_code == 2 and ended.stderr.contains("shares a token")
+  })
+}
+
+test "a list, a pick and an invitation say which id is unknown" with scenarios {
+  with_server(() => {
+    (ann, bo) = (enroll("ann"), enroll("bo"))
+    _ = (form_group([ann]), form_group([bo]))
+    for id in ["elm", "oak"] { expect put_suite(id, 1).status() == 201 }
+    listed = wish(ann, "pine")
+    expect wording(listed) == unknown_suite
+    expect wording(send_invitation(ann, "zed")) == unknown_student
+
+    draw_lottery()
+    expect outcome(send_invitation(ann, "zed")) == "409 group_closed"
+    go_to(march(3) + 10m)
+    picked = choose(ann, "pine")
+    expect picked.status() == 404 and picked.body == listed.body
   })
 }
 

@@ -2,8 +2,9 @@ import tasks
 import server/scenarios { TestClient }
 import ./campus {
   choose, coordinator, draw_lottery, enroll, form_group, go_to, join, march, outcome, put_suite,
-  send_invitation, staff, with_server,
+  put_schedule, send_invitation, staff, usual_schedule, with_server,
 }
+import ./schedule { Schedule }
 
 with scenarios
 
@@ -102,5 +103,30 @@ test "until the cutoff, an accessible suite needs a member who is approved now" 
     expect outcome(choose(cy, "single")) == "409 suite_reserved"
     go_to(march(6))
     expect outcome(choose(cy, "single")) == "200"
+  })
+}
+
+test "a pick's refusals come in order" {
+  with_server(() => {
+    (ann, bo, cy) = (enroll("ann"), enroll("bo"), enroll("cy"))
+    _ = (form_group([ann]), form_group([bo, cy]))
+    expect put_suite("fir", 2).status() == 201
+    expect put_suite("box", 2, accessible: true).status() == 201
+    expect outcome(choose(ann, "pine")) == "409 not_drawn"
+    draw_lottery()
+    expect put_schedule(Schedule { ..usual_schedule(), accessible_cutoff: march(10) }).status()
+      == 200
+    expect outcome(choose(ann, "pine")) == "409 not_your_turn"
+    go_to(march(3) + 10m * (ann.get("/group").int_at("number") - 1) - 1s)
+    expect outcome(choose(ann, "pine")) == "409 not_your_turn"
+
+    go_to(march(3) + 10m)
+    expect outcome(choose(bo, "fir")) == "200"
+    expect ["pine", "fir", "box"].map(id => outcome(choose(ann, id)))
+      == ["404 no_suite", "409 suite_taken", "409 wrong_size"]
+
+    go_to(march(9))
+    expect outcome(choose(ann, "pine")) == "409 draw_closed"
+    expect outcome(choose(bo, "pine")) == "409 already_housed"
   })
 }

@@ -83,6 +83,20 @@ test "a student sees the suites that staff haven't removed" {
   })
 }
 
+test "a page has 100 suites, or up to 200 if that's asked for" {
+  set_time_limit(120s)
+  with_server(() => {
+    ids = List.filled_by(201, i => "s{i.zero_pad(3)}")
+    for id in ids { expect put_suite(id, 1).status() == 201 }
+    first = staff().get("/suites")
+    expect suite_ids(first) == ids[..100].join(" ")
+    rest = staff().get("/suites?limit=200&from={first.text_at("next")}")
+    expect suite_ids(rest) == ids[100..].join(" ") and rest.json_at("next") == "null"
+    expect suite_ids(staff().get("/suites?limit=200")) == ids[..200].join(" ")
+    expect outcome(staff().get("/suites?limit=201")) == "400 bad_request"
+  })
+}
+
 // ## The suites that a group is offered
 
 fn enter_suites() {

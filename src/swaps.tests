@@ -1,8 +1,9 @@
 import tasks
 import server/scenarios { set_disk_fault }
 import ./campus {
-  all_three, ann_and_bo, consent, coordinator, enroll, go_to, march, members, move_in, offer,
-  outcome, suites_of, three_singles, with_server,
+  all_three, ann_and_bo, choose, consent, coordinator, draw_lottery, enroll, form_group, put_suite,
+  go_to, march, members, move_in, offer, outcome, suites_of, three_singles, unknown_student,
+  unknown_suite, with_server, wording,
 }
 
 with scenarios
@@ -43,6 +44,22 @@ test "a proposal has to be a trade that its proposer can make" {
 
     // Ann isn't told that she's wrong about where Bo lives.
     expect outcome(offer(ann, "ann elm yew, bo yew elm")) == "201"
+  })
+}
+
+test "a proposal's ids are checked a move at a time, after the period and before the proposer" {
+  with_server(() => {
+    (ann, bo) = (enroll("ann"), enroll("bo"))
+    _ = (form_group([ann]), form_group([bo]))
+    for id in ["elm", "oak"] { expect put_suite(id, 1).status() == 201 }
+    draw_lottery()
+    go_to(march(4) - 1s)
+    expect choose(ann, "elm").status() == 200 and choose(bo, "oak").status() == 200
+    expect outcome(offer(ann, "ann elm pine, zed pine elm")) == "409 not_time_to_swap"
+    go_to(march(4))
+    expect wording(offer(ann, "ann elm pine, zed pine elm")) == unknown_suite
+    expect wording(offer(ann, "zed pine elm, ann elm pine")) == unknown_student
+    expect wording(offer(bo, "ann elm oak, zed oak elm")) == unknown_student
   })
 }
 

@@ -143,6 +143,26 @@ test "a list goes by the group and the suites as they are at its turn" {
   })
 }
 
+test "a suite that's removed and entered again counts as it is at the turn" {
+  with_server(() => {
+    for (id, beds) in [("elm", 1), ("yew", 1), ("oak", 2)] {
+      expect put_suite(id, beds).status() == 201
+    }
+
+    ann = enroll("ann")
+    _ = form_group([ann])
+    leave_list(ann, "elm oak yew")
+    draw_lottery()
+    for (id, beds) in [("elm", 2), ("oak", 1)] {
+      expect staff().delete("/suites/{id}").status() == 204 and put_suite(id, beds).status() == 201
+    }
+
+    go_to(start_of(1))
+    expect results([ann]) == "granted oak"
+    expect ann.get("/group/wishes").json_at("suites") == `["elm","oak","yew"]`
+  })
+}
+
 test "late groups' lists run in the order that the groups were started" {
   with_server(() => {
     _ = three_in_line()
