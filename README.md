@@ -135,7 +135,7 @@ The proofs below are about the functions that the handlers call, and about calls
 - That a student's request means what it says. The rules show that only your own request adds you to a group or gives your consent, but not that it was an accept or an agree, and not a decline.
 - The rest of privacy: that no other write shows an approval, that a swap saves no trace of one, that no write tells a student where another lives, that no write shows another group's list, and that no reply says which suite another group has. Seven scenes each run with two different secrets, and outsiders have to get the same bytes from every route.
 - That a swap, or a group's list of invitations, is shown only to its own students, and that only they can decline the swap.
-- That an expiry is saved when `closes` comes (src/expiry.stet), and that reads and `swap_ended` refusals wait for it. The scenes include a slow disk, a power failure and a clock that's set back.
+- That an expiry is saved when `closes` comes, and that reads and `swap_ended` refusals wait for it. The scenes include a slow disk, a power failure and a clock that's set back.
 - That due lists and expiries start being saved within 5 seconds of a disk fault's end, with nobody writing. The faults last up to 400 seconds.
 - The other ways that invitations and swaps end, and the limits, including that an ended invitation frees its place, that an expired swap doesn't count as open, that long replies aren't kept for retries, and that a caller has 10,000 keys.
 - What survives crashes, a full disk and overlapping requests. test/largest.stet runs the largest lottery and the largest swap through the built server, and test/many_expired.stet extends `closes` after 100 MB of swaps have expired.

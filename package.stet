@@ -9,7 +9,8 @@ limits src/main.stet
   // Only the coordinator's routes can see or change who is approved.
   only src/approvals may use src/state.State.all_approvals, src/state.State.set_approval
   only src/picks, src/swaps, src/turns may use src/state.State.may_live_in
+  only src/storage may use src/turns.run_due_lists
   // So that no route's keys use up the room that's left when memory is full.
-  only src/writes may use saved_state.Database.write
+  only src/storage may use saved_state.Database.write
   // So that the rules are proved of every route.
   nobody may use saved_state.Tx.skip_proof

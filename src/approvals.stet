@@ -6,8 +6,8 @@ import server/http { Request, Response }
 import server/verbs { Verbs }
 import ./access { Coordinator }
 import ./paging { Listing, listing, Wanted }
-import ./state { Approval, database }
-import ./turns
+import ./state { Approval }
+import ./storage
 
 pub fn add_routes(edit router: http.Router<Text>) {
   router.read("GET /approvals", list)
@@ -18,7 +18,7 @@ pub fn add_routes(edit router: http.Router<Text>) {
 data ApprovalView is Json { student: Text, approved_by: Text, approved_at: Moment }
 
 fn list(_: Coordinator, request: Request, wanted: Wanted) -> Listing<ApprovalView> {
-  database.read(request, state => {
+  storage.read_at_once(request, state => {
     listing(state.all_approvals().all().page(wanted.from, wanted.limit, (student, approval) => {
       ApprovalView { student, approved_by: approval.by, approved_at: approval.at }
     }))
@@ -26,7 +26,7 @@ fn list(_: Coordinator, request: Request, wanted: Wanted) -> Listing<ApprovalVie
 }
 
 fn approve(coordinator: Coordinator, request: Request, student: Str) -> Response {
-  turns.write(request, coordinator.caller, (state, tx) => {
+  storage.write(request, coordinator.caller, (state, tx) => {
     access.check_role(tx, :coordinator)
     if not state.students.has(student) { fail error.not_found() }
     state.set_approval(student, Approval { by: tx.user_id, at: tx.now })
@@ -35,7 +35,7 @@ fn approve(coordinator: Coordinator, request: Request, student: Str) -> Response
 }
 
 fn withdraw(coordinator: Coordinator, request: Request, student: Str) -> Response {
-  turns.write(request, coordinator.caller, (state, tx) => {
+  storage.write(request, coordinator.caller, (state, tx) => {
     access.check_role(tx, :coordinator)
     if not state.all_approvals().has(student) { fail error.not_found() }
     state.set_approval(student, none)

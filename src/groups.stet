@@ -7,7 +7,7 @@ import server/verbs { Verbs }
 import ./access { Staff, Student }
 import ./paging { Listing, listing, Wanted }
 import ./state { Group, Membership, State }
-import ./turns
+import ./storage
 
 pub fn add_routes(edit router: http.Router<Text>) {
   router.read("GET /groups", list)
@@ -70,7 +70,7 @@ pub fn view(state: State, id: Str) -> GroupView {
 pub data StaffView is Json { group: format.Flat<GroupView>, wishes: Text }
 
 fn list(_: Staff, request: Request, wanted: Wanted) -> Listing<StaffView> {
-  turns.read(request, state => page(state, wanted))
+  storage.read(request, state => page(state, wanted))
 }
 
 pub fn page(state: State, wanted: Wanted) -> Listing<StaffView> {
@@ -80,13 +80,13 @@ pub fn page(state: State, wanted: Wanted) -> Listing<StaffView> {
 }
 
 fn show_own(student: Student, request: Request) -> GroupView {
-  turns.read(request, state => own_view(state, student.caller.id))
+  storage.read(request, state => own_view(state, student.caller.id))
 }
 
 pub fn own_view(state: State, student: Str) -> GroupView { view(state, group_of(state, student).0) }
 
 fn start_own(student: Student, request: Request) -> Response {
-  turns.write(request, student.caller, (state, tx) => {
+  storage.write(request, student.caller, (state, tx) => {
     id = tx.new_id()
     start_group(edit state, tx.user_id, id, tx.now)
     Created(view(state, id)).respond()
@@ -101,7 +101,7 @@ pub fn start_group(edit state: State, student: Str, id: Str, now: Moment) {
 }
 
 fn leave_own(student: Student, request: Request) -> Response {
-  turns.write(request, student.caller, (state, tx) => {
+  storage.write(request, student.caller, (state, tx) => {
     (id, group) = group_of(state, tx.user_id)
     if group.suite is not none {
       fail error.conflict(

@@ -7,7 +7,7 @@ import ./access { Student }
 import ./groups { group_of, MemberView }
 import ./paging { Listing, listing, Wanted }
 import ./state { Group, Id, Invitation, max_beds, Membership, State }
-import ./turns
+import ./storage
 
 pub fn add_routes(edit router: http.Router<Text>) {
   router.write("POST /group/invitations", invite)
@@ -41,7 +41,7 @@ fn sent_to(student: Str, invitation: Invitation) -> Sent {
 
 // Inviting someone again replaces their invitation with a fresh one.
 fn invite(student: Student, request: Request, new: NewInvitation) -> Response {
-  turns.write(request, student.caller, (state, tx) => {
+  storage.write(request, student.caller, (state, tx) => {
     (id, group) = group_of(state, tx.user_id)
     if not group.takes_members() {
       fail error.conflict("your group can't take new members any more", code: "group_closed")
@@ -68,7 +68,7 @@ fn invite(student: Student, request: Request, new: NewInvitation) -> Response {
 
 fn list_sent(student: Student, request: Request, wanted: Wanted) -> Listing<Sent> {
   now = Clock.now()
-  turns.read(request, state => sent_page(state, student.caller.id, wanted, now))
+  storage.read(request, state => sent_page(state, student.caller.id, wanted, now))
 }
 
 pub fn sent_page(state: State, student: Str, wanted: Wanted, now: Moment) -> Listing<Sent> {
@@ -81,7 +81,7 @@ pub fn sent_page(state: State, student: Str, wanted: Wanted, now: Moment) -> Lis
 
 fn list_received(student: Student, request: Request, wanted: Wanted) -> Listing<Received> {
   now = Clock.now()
-  turns.read(request, state => received_page(state, student.caller.id, wanted, now))
+  storage.read(request, state => received_page(state, student.caller.id, wanted, now))
 }
 
 pub fn received_page(state: State, student: Str, wanted: Wanted, now: Moment) -> Listing<Received> {
@@ -100,7 +100,7 @@ pub fn received_page(state: State, student: Str, wanted: Wanted, now: Moment) ->
 }
 
 fn accept(student: Student, request: Request, group: Str) -> Response {
-  turns.write(request, student.caller, (state, tx) => {
+  storage.write(request, student.caller, (state, tx) => {
     join_group(edit state, tx.user_id, group, tx.now)
     http.json_of(200, groups.view(state, group))
   })
@@ -152,14 +152,14 @@ pub fn leaving_would_help(
 }
 
 fn decline(student: Student, request: Request, group: Str) -> Response {
-  turns.write(request, student.caller, (state, tx) => {
+  storage.write(request, student.caller, (state, tx) => {
     use_up(edit state, tx.user_id, group, tx.now)
     http.empty(204)
   })
 }
 
 fn withdraw(student: Student, request: Request, invitee: Str) -> Response {
-  turns.write(request, student.caller, (state, tx) => {
+  storage.write(request, student.caller, (state, tx) => {
     (id, _) = group_of(state, tx.user_id)
     use_up(edit state, invitee, id, tx.now)
     http.empty(204)

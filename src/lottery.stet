@@ -6,8 +6,8 @@ import server/http { Created, Reply, Request, Response, SignedIn }
 import server/verbs { Verbs }
 import ./access { Staff }
 import ./scheduling
-import ./state { database, State }
-import ./writes
+import ./state { State }
+import ./storage
 
 pub fn add_routes(edit router: http.Router<Text>) {
   router.read("GET /lottery", show)
@@ -20,13 +20,13 @@ pub fn add_routes(edit router: http.Router<Text>) {
 pub data LotteryView is Json { turns: Int }
 
 fn show(_: SignedIn<Text>, request: Request) -> LotteryView {
-  database.read(request, state => view(state))
+  storage.read_at_once(request, state => view(state))
 }
 
 pub fn view(state: State) -> LotteryView { LotteryView { turns: error.found(state.turns) } }
 
 fn draw(staff: Staff, request: Request) -> Response {
-  writes.write(request, staff.caller, (state, tx) => {
+  storage.write_at_once(request, staff.caller, (state, tx) => {
     access.check_role(tx, :staff)
     if state.turns is not none {
       fail error.conflict("the lottery has been drawn", code: "already_drawn")

@@ -7,14 +7,14 @@ import server/verbs { Verbs }
 import ./access { Student }
 import ./groups
 import ./state { Group, Id, State }
-import ./turns
+import ./storage
 
 pub fn add_routes(edit router: http.Router<Text>) { router.write("POST /group/pick", pick) }
 
 data Choice is Json { suite: Id }
 
 fn pick(student: Student, request: Request, choice: Choice) -> Response {
-  turns.write(request, student.caller, (state, tx) => {
+  storage.write(request, student.caller, (state, tx) => {
     http.json_of(200, take_suite(edit state, tx.user_id, choice.suite, tx.now))
   })
 }

@@ -4,8 +4,8 @@ import server/http { Request, Response, SignedIn }
 import server/verbs { Verbs }
 import ./access { Staff }
 import ./schedule { Schedule }
-import ./state { database, State }
-import ./turns
+import ./state { State }
+import ./storage
 
 pub fn add_routes(edit router: http.Router<Text>) {
   router.read("GET /schedule", show)
@@ -15,14 +15,14 @@ pub fn add_routes(edit router: http.Router<Text>) {
 }
 
 fn show(_: SignedIn<Text>, request: Request) -> Schedule {
-  database.read(request, state => view(state))
+  storage.read_at_once(request, state => view(state))
 }
 
 pub fn view(state: State) -> Schedule { error.found(state.schedule) }
 
 // Staff can extend `closes` even if expired swaps have filled memory.
 fn set(staff: Staff, request: Request, new: Schedule) -> Response {
-  turns.write_essential(request, staff.caller, (state, tx) => {
+  storage.write_essential(request, staff.caller, (state, tx) => {
     access.check_role(tx, :staff)
     if state.turns is some(turns) {
       current = state.schedule else panic("the lottery isn't drawn without a schedule")

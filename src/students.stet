@@ -7,8 +7,8 @@ import server/http { Created, Reply, Request, Response, SignedIn }
 import server/verbs { Verbs }
 import ./access { Official, Staff, Student }
 import ./paging { Listing, listing, Wanted }
-import ./state { database, Enrollment, Id, Name, State }
-import ./writes
+import ./state { Enrollment, Id, Name, State }
+import ./storage
 
 pub fn add_routes(edit router: http.Router<Text>) {
   router.write("POST /students", add)
@@ -26,7 +26,7 @@ pub data StudentView is Json { id: Text, name: Text }
 
 fn add(staff: Staff, request: Request, new: NewStudent) -> Response {
   token = auth.new_token()
-  writes.write(request, staff.caller, (state, tx) => {
+  storage.write_at_once(request, staff.caller, (state, tx) => {
     access.check_role(tx, :staff)
     if state.students.has(new.id) {
       fail error.conflict("a student already has that id", code: "id_taken")
@@ -42,7 +42,7 @@ fn add(staff: Staff, request: Request, new: NewStudent) -> Response {
 }
 
 fn list(_: Official, request: Request, wanted: Wanted) -> Listing<StudentView> {
-  database.read(request, state => page(state, wanted))
+  storage.read_at_once(request, state => page(state, wanted))
 }
 
 pub fn page(state: State, wanted: Wanted) -> Listing<StudentView> {
@@ -51,7 +51,7 @@ pub fn page(state: State, wanted: Wanted) -> Listing<StudentView> {
 }
 
 fn show_me(student: Student, request: Request) -> StudentView {
-  database.read(request, state => view(state, student.caller.id))
+  storage.read_at_once(request, state => view(state, student.caller.id))
 }
 
 pub fn view(state: State, id: Str) -> StudentView { StudentView { id, name: state.name_of(id) } }
@@ -68,7 +68,7 @@ fn replace_token(caller: SignedIn<Text>, request: Request, id: Str) -> Response 
   token = auth.new_token()
 
   // A stolen token has to be stopped even when memory is full.
-  writes.write_essential(request, caller, (state, tx) => {
+  storage.write_essential_at_once(request, caller, (state, tx) => {
     if id != tx.user_id { access.check_role(tx, :staff) }
     is_enrolled = state.students.update(id, row => { row.token_hash = codec.hex(token.hash) })
     if not is_enrolled { fail error.not_found() }

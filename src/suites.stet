@@ -8,7 +8,7 @@ import ./groups { group_of }
 import ./paging { Listing, listing, Wanted }
 import ./picks
 import ./state { Beds, Id, Name, State, Suite }
-import ./turns
+import ./storage
 
 pub fn add_routes(edit router: http.Router<Text>) {
   router.read("GET /suites", list)
@@ -32,7 +32,7 @@ fn view(state: State, id: Str, suite: Suite) -> SuiteView {
 }
 
 fn list(_: SignedIn<Text>, request: Request, wanted: Wanted) -> Listing<SuiteView> {
-  turns.read(request, state => page(state, wanted))
+  storage.read(request, state => page(state, wanted))
 }
 
 pub fn page(state: State, wanted: Wanted) -> Listing<SuiteView> {
@@ -40,7 +40,10 @@ pub fn page(state: State, wanted: Wanted) -> Listing<SuiteView> {
 }
 
 fn list_choices(student: Student, request: Request, wanted: Wanted) -> Listing<SuiteView> {
-  turns.read_with_time(request, (state, now) => choices_page(state, student.caller.id, wanted, now))
+  storage.read_with_time(
+    request,
+    (state, now) => choices_page(state, student.caller.id, wanted, now),
+  )
 }
 
 // This doesn't ask whether the group may have an accessible suite, or looking would be a way to ask
@@ -103,7 +106,7 @@ fn enter(staff: Staff, request: Request, id: Str, sent: http.Later<SuiteBody>) -
     "must be 1 to 64 lower-case letters, digits, hyphens or underscores",
   )
   body = sent.read()
-  turns.write(request, staff.caller, (state, tx) => {
+  storage.write(request, staff.caller, (state, tx) => {
     access.check_role(tx, :staff)
     check_vacant(state, id)
     status: u16 = if state.suites.has(id) { 200 } else { 201 }
@@ -114,7 +117,7 @@ fn enter(staff: Staff, request: Request, id: Str, sent: http.Later<SuiteBody>) -
 }
 
 fn remove(staff: Staff, request: Request, id: Str) -> Response {
-  turns.write(request, staff.caller, (state, tx) => {
+  storage.write(request, staff.caller, (state, tx) => {
     access.check_role(tx, :staff)
     if not state.suites.has(id) { fail error.not_found() }
     check_vacant(state, id)

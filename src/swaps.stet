@@ -5,12 +5,10 @@ import json { Json }
 import server/http { Created, Reply, Request, Response }
 import server/verbs { Verbs }
 import ./access { Student }
-import ./expiry
 import ./paging { Listing, listing, Wanted }
-import ./state { database, Membership, State, Swap }
+import ./state { Membership, State, Swap }
+import ./storage
 import ./terms { gain, Move, Moves }
-import ./turns
-import ./writes
 
 pub fn add_routes(edit router: http.Router<Text>) {
   router.write("POST /swaps", propose)
@@ -18,7 +16,7 @@ pub fn add_routes(edit router: http.Router<Text>) {
   router.read("GET /swaps/:id", show)
   router.write("POST /swaps/:id/agree", agree)
   router.write("POST /swaps/:id/decline", decline)
-  router.background(expiry.save_when_due)
+  router.background(() => storage.save_when_due(:expiry))
 }
 
 const max_proposals = 100
@@ -52,8 +50,7 @@ fn swap_for(state: State, student: Str, id: Str) -> Swap {
 }
 
 fn list(student: Student, request: Request, wanted: Wanted) -> Listing<SwapView> {
-  expiry.wait_if_due()
-  database.read(request, state => page(state, student.caller.id, wanted))
+  storage.read_after_expiry(request, state => page(state, student.caller.id, wanted))
 }
 
 pub fn page(state: State, student: Str, wanted: Wanted) -> Listing<SwapView> {
@@ -62,8 +59,7 @@ pub fn page(state: State, student: Str, wanted: Wanted) -> Listing<SwapView> {
 }
 
 fn show(student: Student, request: Request, id: Str) -> SwapView {
-  expiry.wait_if_due()
-  database.read(request, state => own_view(state, student.caller.id, id))
+  storage.read_after_expiry(request, state => own_view(state, student.caller.id, id))
 }
 
 pub fn own_view(state: State, student: Str, id: Str) -> SwapView {
@@ -72,7 +68,7 @@ pub fn own_view(state: State, student: Str, id: Str) -> SwapView {
 
 // This looks up nobody else's suite or approval, or a proposal would be a way to ask about them.
 fn propose(student: Student, request: Request, proposal: Proposal) -> Response {
-  turns.write(request, student.caller, (state, tx) => {
+  storage.write(request, student.caller, (state, tx) => {
     check_swaps_are_open(state, tx.now)
     for move in proposal.moves {
       if not state.students.has(move.student) {
@@ -107,7 +103,7 @@ fn propose(student: Student, request: Request, proposal: Proposal) -> Response {
 // The last student's consent and everyone's move are one change. If the move is refused, that
 // consent isn't saved either, and can be given again later.
 fn agree(student: Student, request: Request, id: Str) -> Response {
-  writes.write(request, student.caller, (state, tx) => {
+  storage.write_at_once(request, student.caller, (state, tx) => {
     http.json_of(200, give_consent(edit state, tx.user_id, id, tx.now))
   }) catch refusal {
     fail once_final(refusal, id)
@@ -313,7 +309,7 @@ spec fn only_supersedes(before: State, after: State, except: Text?) -> Bool {
 
 // Consent can always be taken back.
 fn decline(student: Student, request: Request, id: Str) -> Response {
-  writes.write_essential(request, student.caller, (state, tx) => {
+  storage.write_essential_at_once(request, student.caller, (state, tx) => {
     var swap = swap_for(state, tx.user_id, id)
     check_is_open(state, swap, tx.now)
     swap.status = :declined
@@ -338,7 +334,9 @@ fn check_is_open(state: State, swap: Swap, now: Moment) {
 // saved.
 fn once_final(take refusal: error.Error, id: Str) -> error.Error {
   if refusal.code == "swap_ended" {
-    expiry.wait_until_saved(state => state.swaps.get(id) is some(swap) and not state.is_open(swap))
+    _ = storage.wait_until_saved(:expiry, state => {
+      state.swaps.get(id) is some(swap) and not state.is_open(swap)
+    })
   }
 
   refusal

@@ -1,114 +1,10 @@
-// Runs each group's list when its turn starts. Requests wait while a list is due, so however late
-// it runs, it finds things as they were at that moment, and nobody sees a result that isn't saved.
-import error
-import tasks
-import server/http { Request, Response, SignedIn }
-import server/marks
-import server/rules
-import server/saved_state { Tx }
-import ./state { database, Group, ListStatus, State, WishList }
-import ./writes
-
-// The lists, the schedule or the clock may change at any time.
-const check_interval = 1s
+// Runs each group's list when its turn starts. storage.stet holds requests back while a list is
+// due, so however late it runs, it finds things as they were at that moment, and nobody sees a
+// result that isn't saved.
+import ./state { Group, ListStatus, State, WishList }
 
 // A change has to end within about a second, and a list's cost grows with its group.
 const students_per_change = 500
-
-// Runs for as long as the server does. If it failed, it would be restarted up to a minute later.
-pub fn run_lists_when_due() {
-  loop {
-    pause = {
-      if is_any_due(database.state(), Clock.now()) { run_batch() }
-      time_to_next_check(database.state(), Clock.now())
-    } catch e {
-      Log.line("couldn't save the lists that are due: {e}")
-      check_interval
-    }
-
-    if tasks.sleep(pause) is not :woke { return }
-  }
-}
-
-fn time_to_next_check(state: State, now: Moment) -> Duration {
-  turn = next_turn(state) else return check_interval
-  min(max(turn.starts - now, 0s), check_interval)
-}
-
-// `database.read`, for a reply that a list's result could change.
-pub fn read<T: Copy + Owned>(
-  request: Request,
-  view: pure fn(State) -> T fails error.Error allowing marks.Rows,
-) -> T {
-  saved_state.read(request, once_none_is_due(), view)
-}
-
-// `read`, for a reply that depends on the time too. That's taken after the wait, which may be long.
-pub fn read_with_time<T: Copy + Owned>(
-  request: Request,
-  view: pure fn(State, Moment) -> T fails error.Error allowing marks.Rows,
-) -> T {
-  saved = once_none_is_due()
-  now = Clock.now()
-  saved_state.read(request, saved, state => view(state, now))
-}
-
-// `writes.write`, for a change that could affect a list's result, or depend on it. Only the
-// change itself can tell that no list is due, since a turn may start while it's in line.
-pub fn write(
-  request: Request,
-  caller: SignedIn<Text>,
-  change: saved_state.Edit<State, Response>,
-) -> Response {
-  after_due_lists(() => writes.write(request, caller, (state, tx) => {
-    check_none_is_due(state, edit tx)
-    change(edit state, edit tx)
-  }))
-}
-
-// `writes.write_essential`, for such a change.
-pub fn write_essential(
-  request: Request,
-  caller: SignedIn<Text>,
-  change: saved_state.Edit<State, Response>,
-) -> Response {
-  write(request, caller, change) catch error.Error { status: 507, .. } {
-    after_due_lists(() => writes.write_without_key(caller, (state, tx) => {
-      check_none_is_due(state, edit tx)
-      change(edit state, edit tx)
-    }))
-  }
-}
-
-fn check_none_is_due(state: State, edit tx: Tx) {
-  if is_any_due(state, tx.now) {
-    tx.rollback()  // This lets the request write again.
-    fail error.conflict("a list has to run first", code: "list_due")
-  }
-}
-
-fn after_due_lists(attempt: fn() -> Response fails error.Error) -> Response {
-  loop {
-    return attempt() catch error.Error { code: "list_due", .. } {
-      // The background task may see nothing due, since `tx.now` ignores a small step back of the
-      // clock.
-      run_batch()
-      _ = once_none_is_due()
-      continue
-    }
-  }
-}
-
-// The request's own time limit ends the wait.
-fn once_none_is_due() -> Frozen<State> {
-  loop {
-    state = database.state()
-    if not is_any_due(state, Clock.now()) { return state }
-    if tasks.sleep(10ms) is not :woke {
-      fail error.unavailable("the result of a list that's due hasn't been saved")
-    }
-  }
-}
 
 data Turn { group: Text, starts: Moment }
 
@@ -147,22 +43,21 @@ spec fn goes_before(state: State, group: Text, other: Text) -> Bool {
   number < (state.groups.row(other)?.number else Int.max_value())
 }
 
-fn is_any_due(state: State, now: Moment) -> Bool {
+pub fn is_any_due(state: State, now: Moment) -> Bool {
   next_turn(state) is some(turn) and turn.starts <= now
 }
 
-fn run_batch() {
-  database.change(rules.no_caller(), (state, tx) => {
-    tx.allow_when_full()  // Requests are waiting for this.
-    run_due_lists(edit state, tx.now)
-  })
+// Returns none if no list is waiting for a turn.
+pub fn time_until_next(state: State, now: Moment) -> Duration? {
+  max((try next_turn(state)).starts - now, 0s)
 }
 
 // For each number of beds, an id before which every ordinary suite is taken. It saves each list of
 // a batch from passing those again.
 type Bookmarks = Map<Int, Text>
 
-fn run_due_lists(edit state: State, now: Moment) {
+// Runs one batch of them, in turn order.
+pub fn run_due_lists(edit state: State, now: Moment) {
   claim only_runs_lists(old state, state, now)
 
   var students = 0, bookmarks: Bookmarks = Map()

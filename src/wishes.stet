@@ -6,12 +6,12 @@ import server/verbs { Verbs }
 import ./access { Student }
 import ./groups { group_of }
 import ./state { Group, State, Wishes, WishList }
-import ./turns
+import ./storage
 
 pub fn add_routes(edit router: http.Router<Text>) {
   router.read("GET /group/wishes", show)
   router.write("PUT /group/wishes", set)
-  router.background(turns.run_lists_when_due)
+  router.background(() => storage.save_when_due(:lists))
 }
 
 data NewList is Json { suites: Wishes, or_any: Bool }
@@ -20,7 +20,7 @@ pub data ListView { suites: Wishes, or_any: Bool, set_by: Text?, status: Text }
 pub ListView is Json { writes_null = true }
 
 fn show(student: Student, request: Request) -> ListView {
-  turns.read(request, state => own_view(state, student.caller.id))
+  storage.read(request, state => own_view(state, student.caller.id))
 }
 
 pub fn own_view(state: State, student: Str) -> ListView {
@@ -34,7 +34,7 @@ pub fn own_view(state: State, student: Str) -> ListView {
 // This doesn't ask whether the group could have a suite, or a list would be a way to ask who is
 // approved.
 fn set(student: Student, request: Request, new: NewList) -> Response {
-  turns.write(request, student.caller, (state, tx) => {
+  storage.write(request, student.caller, (state, tx) => {
     (id, group) = group_of(state, tx.user_id)
     if has_turn_started(state, group, tx.now) {
       fail error.conflict("your group's turn has started", code: "turn_started")
