@@ -112,7 +112,7 @@ The proofs below are about the functions that the handlers call, and about calls
 
 **A consent that's accepted takes effect** (src/swaps.stet). It's saved, and carries out the swap exactly when it's the last. It's accepted only if the swap is open and in its period, the student lives where it says, and they stay within their 10 open swaps. If all that holds, it's accepted, except that the last one may get `suite_reserved`. It's only tested that this is never given needlessly, and so that a fair swap goes through.
 
-**A list gets its best suite** (src/turns.stet). The group gets the first listed suite that's vacant, that it fills exactly and that it may have. If its turn started before the cutoff, an accessible one takes an approved member, however late the list runs. It gets an unlisted suite only with `or_any`, and never an accessible one that way. The list that's chosen to run next has the lowest number of those waiting, and late groups come last.
+**A list gets its best suite** (src/list_runner.stet). The group gets the first listed suite that's vacant, that it fills exactly and that it may have. If its turn started before the cutoff, an accessible one takes an approved member, however late the list runs. It gets an unlisted suite only with `or_any`, and never an accessible one that way. The list that's chosen to run next has the lowest number of those waiting, and late groups come last.
 
 **A group is offered only vacant suites that it fills exactly** (src/suites.stet), and none once it has a suite or `closes` has come. The compiler checks that looking saves nothing. That it's offered every suite that it could pick is only tested. What's proved of that is just that, after the draw, the route's checks of the group and of each suite are no stricter than a pick's.
 

@@ -8,8 +8,8 @@ limits src/main.stet
   may edit ($DATA or data) including $MORE_DATA
   // Only the coordinator's routes can see or change who is approved.
   only src/approvals may use src/state.State.all_approvals, src/state.State.set_approval
-  only src/picks, src/swaps, src/turns may use src/state.State.may_live_in
-  only src/storage may use src/turns.run_due_lists
+  only src/list_runner, src/picks, src/swaps may use src/state.State.may_live_in
+  only src/storage may use src/list_runner.run_due_lists
   // So that no route's keys use up the room that's left when memory is full.
   only src/storage may use saved_state.Database.write
   // So that the rules are proved of every route.

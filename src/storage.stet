@@ -9,8 +9,8 @@ import server/marks
 import server/rules
 import server/saved_state
 import ./expiry
+import ./list_runner
 import ./state { database, State }
-import ./turns
 
 // ## Reading
 
@@ -86,7 +86,7 @@ fn save_after_lists(
 ) -> Response {
   loop {
     return save(request, caller, key, (state, tx) => {
-      if turns.is_any_due(state, tx.now) {
+      if list_runner.is_any_due(state, tx.now) {
         tx.rollback()  // This lets the request write again.
         fail error.conflict("a list has to run first", code: "list_due")
       }
@@ -174,14 +174,14 @@ pub fn wait_until_saved(work: Work, shows_it: fn(State) -> Bool) -> Frozen<State
 
 fn Work.is_due(self, state: State, now: Moment) -> Bool {
   match self {
-    :lists => turns.is_any_due(state, now)
+    :lists => list_runner.is_any_due(state, now)
     :expiry => expiry.is_due(state, now)
   }
 }
 
 fn Work.time_until_due(self, state: State, now: Moment) -> Duration? {
   match self {
-    :lists => turns.time_until_next(state, now)
+    :lists => list_runner.time_until_next(state, now)
     :expiry => expiry.time_until_closes(state, now)
   }
 }
@@ -191,7 +191,7 @@ fn Work.save_some(self) {
   database.change(rules.no_caller(), (state, tx) => {
     tx.allow_when_full()  // Requests are waiting for this.
     match self {
-      :lists => turns.run_due_lists(edit state, tx.now)
+      :lists => list_runner.run_due_lists(edit state, tx.now)
       :expiry => state.expire_swaps_if_closed(tx.now)
     }
   })

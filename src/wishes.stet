@@ -1,4 +1,4 @@
-// A group leaves a ranked list of suites, which picks for it when its turn starts (turns.stet).
+// A group leaves a ranked list of suites, which list_runner.stet runs when its turn starts.
 import error
 import json { Json }
 import server/http { Request, Response }
