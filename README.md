@@ -83,7 +83,7 @@ Once memory is full, writes that add data get 507. Four still work: `POST /me/to
 Most removals, such as leaving a group, also work when memory is full. But once 77% of memory is used, they too get 507 if they have a new key, so send them with none. Keys that are already kept work as usual. `STET_MEMORY` sets the memory limit. If the log says at startup that it's small for the program, raise it, or a full server may give any request a 503.
 
 ## What's proved
-These are proved of every change that any route saves (src/rules.stet), taking the store library's word for how its tables work. Each is also checked before a change is saved.
+These are proved of every change that any route saves (src/rules.stet and src/rules/), taking the store library's word for how its tables work. Each is also checked before a change is saved.
 - A student joins or leaves a group only by their own request, or by a swap that they agreed to. Except by a swap, joining an existing group takes an invitation that hasn't expired. Only a member can send one, and it's for 72 hours.
 - From `groups_due` until the draw, no group is started, and nobody joins one. The proof leaves out joining by a swap, since nobody has a suite to swap yet.
 - The lottery is drawn between `groups_due` and `picking_opens`, and numbers all of the groups from 1, with no gaps or ties.

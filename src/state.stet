@@ -1,5 +1,5 @@
 // The stored data. Each change is synced to disk before its response is sent.
-part rules
+part rules, rules/groups, rules/lists, rules/lottery, rules/suites, rules/swaps
 
 import error
 import server/saved_state { Tx }

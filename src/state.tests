@@ -1,5 +1,5 @@
-// These tests break each rule in rules.stet on purpose. The routes never do, so nothing else would
-// notice if a rule were weakened.
+// These tests break each rule in rules.stet and rules/ on purpose. The routes never do, so nothing
+// else would notice if a rule were weakened.
 
 fn at(seconds: Int) -> Moment { Moment.from_seconds(seconds) }
 

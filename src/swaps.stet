@@ -144,6 +144,16 @@ pub fn give_consent(edit state: State, student: Str, id: Str, now: Moment) -> Sw
       }
   }
 
+  // Without this, the proof about accessible suites holds only for some orders of the rules.
+  claim if succeeds {
+    every mover: Text {
+      if state.memberships.row(mover) != (old state).memberships.row(mover) {
+        is_fairly_housed(state, (old state).memberships.row(mover)?.group, now)
+          and is_fairly_housed(state, state.memberships.row(mover)?.group, now)
+      }
+    }
+  }
+
   var swap = swap_for(state, student, id)
   check_is_open(state, swap, now)
   check_swaps_are_open(state, now)
@@ -275,6 +285,13 @@ spec fn is_fairly_held(state: State, suite: Text, now: Moment) -> Bool {
       state.is_eligible(group, held, now)
     }
   }
+}
+
+spec fn is_fairly_housed(state: State, group: Text?, now: Moment) -> Bool {
+  id = group else return true
+  suite = suite_held(state, id) else return true
+  held = state.suites.row(suite) else return true
+  state.is_eligible(id, held, now)
 }
 
 // What a student agreed to from their old suite mustn't go ahead, even if they later move back.
