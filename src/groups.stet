@@ -102,27 +102,43 @@ pub fn start_group(edit state: State, student: Str, id: Str, now: Moment) {
 
 fn leave_own(student: Student, request: Request) -> Response {
   storage.write(request, student.caller, (state, tx) => {
-    (id, group) = group_of(state, tx.user_id)
-    if group.suite is not none {
-      fail error.conflict(
-        "your group has a suite, which you can leave only by a swap",
-        code: "already_housed",
-      )
-    }
-
-    state.memberships.remove(tx.user_id)
-    state.remove_invitations(id, invitation => invitation.invited_by == tx.user_id)
-    if state.size_of(id) == 0 {
-      state.groups.remove(id)
-      state.wish_lists.remove(id)
-    } else if group.list == :waiting and state.wish_lists.get(id)?.set_by == tx.user_id {
-      if state.turn_starts(group) is some(starts) and starts <= tx.now {
-        panic("a list that's due runs before anyone can leave")
-      }
-
-      state.clear_list(id)
-    }
-
+    leave_group(edit state, tx.user_id, tx.now)
     http.empty(204)
   })
+}
+
+// The invitations that the student sent go with them, and so does a waiting list that they set.
+fn leave_group(edit state: State, student: Str, now: Moment) {
+  (id, group) = group_of(state, student)
+  if group.suite is not none {
+    fail error.conflict(
+      "your group has a suite, which you can leave only by a swap",
+      code: "already_housed",
+    )
+  }
+
+  state.memberships.remove(student)
+  state.remove_invitations(id, invitation => invitation.invited_by == student)
+  if state.size_of(id) == 0 {
+    end_group(edit state, id)
+  } else if group.list == :waiting and state.wish_lists.get(id)?.set_by == student {
+    end_waiting_list(edit state, id, group, now)
+  }
+}
+
+// `State.turns` doesn't change, so its turn passes unused and nobody else's moves.
+fn end_group(edit state: State, id: Str) {
+  state.groups.remove(id)
+  state.wish_lists.remove(id)
+}
+
+fn end_waiting_list(edit state: State, id: Str, group: Group, now: Moment) {
+  // This can't happen, since `storage.write` runs the lists that are due first. But that only looks
+  // at the first list in line, and a proof starts from any rows at all, in which a later one could
+  // be due. So the proof that a list changes only before its turn needs this check.
+  if state.turn_starts(group) is some(starts) and starts <= now {
+    panic("a list that's due runs before anyone can leave")
+  }
+
+  state.clear_list(id)
 }

@@ -8,6 +8,7 @@ import ./groups { group_of, MemberView }
 import ./paging { Listing, listing, Wanted }
 import ./state { Group, Id, Invitation, max_beds, Membership, State }
 import ./storage
+import ./students { no_student }
 
 pub fn add_routes(edit router: http.Router<Text>) {
   router.write("POST /group/invitations", invite)
@@ -47,9 +48,7 @@ fn invite(student: Student, request: Request, new: NewInvitation) -> Response {
       fail error.conflict("your group can't take new members any more", code: "group_closed")
     }
 
-    if not state.students.has(new.student) {
-      fail error.new(404, "no student has that id", code: "no_student")
-    }
+    if not state.students.has(new.student) { fail no_student() }
 
     if state.memberships.get(new.student)?.group == id {
       fail error.conflict("they're already in your group", code: "already_member")

@@ -8,6 +8,7 @@ import ./access { Student }
 import ./groups
 import ./state { Group, Id, State }
 import ./storage
+import ./suites { no_suite }
 
 pub fn add_routes(edit router: http.Router<Text>) { router.write("POST /group/pick", pick) }
 
@@ -33,8 +34,7 @@ pub fn take_suite(edit state: State, student: Str, suite_id: Str, now: Moment) -
 
   check_turn(state, group, now)
 
-  suite =
-    state.suites.get(suite_id) else fail error.new(404, "no suite has that id", code: "no_suite")
+  suite = state.suites.get(suite_id) else fail no_suite()
   if not state.is_vacant(suite_id) {
     fail error.conflict("that suite is taken", code: "suite_taken")
   }
@@ -78,7 +78,7 @@ fn check_turn(state: State, group: Group, now: Moment) {
     fail error.conflict("your turn starts at {starts}", code: "not_your_turn")
   }
 
-  if state.schedule is some(schedule) and now >= schedule.closes {
+  if state.is_closed(now) {
     fail error.conflict("the draw has closed", code: "draw_closed")
   }
 }

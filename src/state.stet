@@ -189,6 +189,10 @@ pub fn State.members_of(self, group: Str) -> List<Text> {
 }
 
 pub fn State.remove_invitations(edit self, group: Str, has_ended: fn(Invitation) -> Bool) {
+  claim every key: (Text, Text) {
+    @invitations.row(key) is none or @invitations.row(key) == (old self).invitations.row(key)
+  }
+
   for (key, invitation) in @invitations.all_with_key(it => it.group, group).to_list() {
     if has_ended(invitation) { @invitations.remove(key) }
   }

@@ -21,6 +21,8 @@ pub fn add_routes(edit router: http.Router<Text>) {
 // The lottery is drawn in one change, which holds up every other write.
 const max_students = 50_000
 
+pub fn no_student() -> error.Error { error.new(404, "no student has that id", code: "no_student") }
+
 data NewStudent is Json { id: Id, name: Name }
 pub data StudentView is Json { id: Text, name: Text }
 

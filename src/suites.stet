@@ -17,6 +17,8 @@ pub fn add_routes(edit router: http.Router<Text>) {
   router.write("DELETE /suites/:id", remove)
 }
 
+pub fn no_suite() -> error.Error { error.new(404, "no suite has that id", code: "no_suite") }
+
 data SuiteBody is Json { name: Name, beds: Beds, accessible: Bool }
 pub data SuiteView is Json { id: Text, name: Text, beds: Int, accessible: Bool, vacant: Bool }
 
@@ -100,11 +102,7 @@ pub fn no_pick_is_left_out(
 
 // As a parameter, an `Id` that doesn't fit would get 404. The body is read after it's checked.
 fn enter(staff: Staff, request: Request, id: Str, sent: http.Later<SuiteBody>) -> Response {
-  _ = error.check_field(
-    "id",
-    Id.of(id),
-    "must be 1 to 64 lower-case letters, digits, hyphens or underscores",
-  )
+  check_id(id)
   body = sent.read()
   storage.write(request, staff.caller, (state, tx) => {
     access.check_role(tx, :staff)
@@ -114,6 +112,13 @@ fn enter(staff: Staff, request: Request, id: Str, sent: http.Later<SuiteBody>) -
     state.suites.put(id, suite)
     http.json_of(status, view(state, id, suite))
   })
+}
+
+// Reading it as JSON gets `Id`'s own message, which `Id.of` doesn't give.
+fn check_id(id: Str) {
+  _ = json.decode<Id>(json.quote(id)) catch misfit {
+    fail error.with_logged_field(error.bad_request(misfit.reason_as_sentence()), "id")
+  }
 }
 
 fn remove(staff: Staff, request: Request, id: Str) -> Response {

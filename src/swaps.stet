@@ -8,6 +8,8 @@ import ./access { Student }
 import ./paging { Listing, listing, Wanted }
 import ./state { Membership, State, Swap }
 import ./storage
+import ./students { no_student }
+import ./suites { no_suite }
 import ./terms { gain, Move, Moves }
 
 pub fn add_routes(edit router: http.Router<Text>) {
@@ -71,13 +73,8 @@ fn propose(student: Student, request: Request, proposal: Proposal) -> Response {
   storage.write(request, student.caller, (state, tx) => {
     check_swaps_are_open(state, tx.now)
     for move in proposal.moves {
-      if not state.students.has(move.student) {
-        fail error.new(404, "no student has that id", code: "no_student")
-      }
-
-      if not state.suites.has(move.to) {
-        fail error.new(404, "no suite has that id", code: "no_suite")
-      }
+      if not state.students.has(move.student) { fail no_student() }
+      if not state.suites.has(move.to) { fail no_suite() }
     }
 
     check_own_move(state, tx.user_id, proposal.moves)

@@ -7,6 +7,7 @@ import ./access { Student }
 import ./groups { group_of }
 import ./state { Group, State, Wishes, WishList }
 import ./storage
+import ./suites { no_suite }
 
 pub fn add_routes(edit router: http.Router<Text>) {
   router.read("GET /group/wishes", show)
@@ -40,9 +41,7 @@ fn set(student: Student, request: Request, new: NewList) -> Response {
       fail error.conflict("your group's turn has started", code: "turn_started")
     }
 
-    if not new.suites.all(suite => state.suites.has(suite)) {
-      fail error.new(404, "no suite has that id", code: "no_suite")
-    }
+    if not new.suites.all(suite => state.suites.has(suite)) { fail no_suite() }
 
     if new.suites.is_empty() and not new.or_any {
       state.clear_list(id)
