@@ -106,7 +106,7 @@ The proofs below are about the functions that the handlers call, and about calls
 
 **The lottery is even** (src/lottery.stet), if the system's random numbers are. The groups' numbers depend only on how many groups there are and on one set of rolls, and no two sets of rolls give the same order. That there are as many sets as orders is left to arithmetic.
 
-**`already_in_group` is given only if leaving would help** (src/invitations.stet). If starting a group or accepting an invitation gets it, the same request at the same moment wouldn't be refused had the student been in no group. That leaves aside whether there's room to save it.
+**`already_in_group` is given only if leaving would help** (src/fairness.stet). If starting a group or accepting an invitation gets it, the same request at the same moment wouldn't be refused had the student been in no group. That leaves aside whether there's room to save it.
 
 **A fair pick is accepted** (src/picks.stet). A pick succeeds exactly when it meets the rules above, and gets the suite that it asked for.
 
@@ -114,7 +114,7 @@ The proofs below are about the functions that the handlers call, and about calls
 
 **A list gets its best suite** (src/list_runner.stet). The group gets the first listed suite that's vacant, that it fills exactly and that it may have. If its turn started before the cutoff, an accessible one takes an approved member, however late the list runs. It gets an unlisted suite only with `or_any`, and never an accessible one that way. The list that's chosen to run next has the lowest number of those waiting, and late groups come last.
 
-**A group is offered only vacant suites that it fills exactly** (src/suites.stet), and none once it has a suite or `closes` has come. The compiler checks that looking saves nothing. That it's offered every suite that it could pick is only tested. What's proved of that is just that, after the draw, the route's checks of the group and of each suite are no stricter than a pick's.
+**A group is offered only vacant suites that it fills exactly** (src/suites.stet), and none once it has a suite or `closes` has come. The compiler checks that looking saves nothing. That it's offered every suite that it could pick is only tested. What's proved of that is just that, after the draw, the route's checks of the group and of each suite are no stricter than a pick's (src/fairness.stet).
 
 **A swap's status is given as `expired` exactly when its expiry is in the data** (src/swaps.stet), whatever the clock says.
 

@@ -105,7 +105,7 @@ fn accept(student: Student, request: Request, group: Str) -> Response {
   })
 }
 
-fn join_group(edit state: State, student: Str, group: Str, now: Moment) {
+pub fn join_group(edit state: State, student: Str, group: Str, now: Moment) {
   use_up(edit state, student, group, now)
   if state.size_of(group) >= max_beds {
     fail error.conflict("no suite has more than {max_beds} beds", code: "group_full")
@@ -114,40 +114,6 @@ fn join_group(edit state: State, student: Str, group: Str, now: Moment) {
   groups.check_deadline(state, now)
   groups.check_has_no_group(state, student)
   state.memberships.insert(student, Membership { group })
-}
-
-// The ways to ask for a place in a group.
-pub type Entry = start | accept
-
-fn enter(edit state: State, student: Str, entry: Entry, group: Str, now: Moment) {
-  match entry {
-    :start => groups.start_group(edit state, student, group, now)
-    :accept => join_group(edit state, student, group, now)
-  }
-}
-
-// A student who is told `already_in_group` may well leave theirs, so the same request has to
-// succeed if they're in none. Nothing runs this code.
-pub fn leaving_would_help(
-  edit state: State,
-  student: Str,
-  entry: Entry,
-  group: Str,
-  now: Moment,
-) -> ProofOnly<Bool> fails nothing {
-  claim result
-
-  var in_no_group = copy state
-
-  // allow(lost-edit): it only shows what would have happened.
-  in_no_group.memberships.remove(student)
-  enter(edit state, student, entry, group, now) catch refusal {
-    if refusal.code == "already_in_group" {
-      enter(edit in_no_group, student, entry, group, now) catch _ { return proof_only(false) }
-    }
-  }
-
-  proof_only(true)
 }
 
 fn decline(student: Student, request: Request, group: Str) -> Response {

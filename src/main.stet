@@ -1,5 +1,6 @@
 // The room draw's server. state.stet has the stored data, rules.stet what every change to it has to
 // obey, and access.stet says who is calling. `add_routes` lists the parts of the draw.
+// fairness.stet and privacy.stet never run, and are imported so that their claims are proved.
 import cores
 import settings
 import system
@@ -8,6 +9,7 @@ import server/http
 import server/saved_state
 import ./access
 import ./approvals
+import ./fairness
 import ./groups
 import ./invitations
 import ./lottery

@@ -6,7 +6,6 @@ import server/verbs { Verbs }
 import ./access { Staff, Student }
 import ./groups { group_of }
 import ./paging { Listing, listing, Wanted }
-import ./picks
 import ./state { Beds, Id, Name, State, Suite }
 import ./storage
 
@@ -63,12 +62,12 @@ pub fn choices_page(state: State, student: Str, wanted: Wanted, now: Moment) -> 
 }
 
 // Returns none if the student's group has nothing left to pick.
-fn beds_to_fill(state: State, student: Str, now: Moment) -> Int? {
+pub fn beds_to_fill(state: State, student: Str, now: Moment) -> Int? {
   (id, group) = group_of(state, student)
   if group.suite is not none or state.is_closed(now) { none } else { state.size_of(id) }
 }
 
-fn is_choice(state: State, id: Str, suite: Suite, beds: Int) -> Bool {
+pub fn is_choice(state: State, id: Str, suite: Suite, beds: Int) -> Bool {
   suite.beds == beds and state.is_vacant(id)
 }
 
@@ -79,25 +78,6 @@ spec fn may_be_offered(state: State, student: Text, id: Text, now: Moment) -> Bo
     and state.memberships.rows_with(it => it.group, group).size() == suite.beds
     and state.groups.row(group)?.suite is none
     and if state.schedule is some(it) { now < it.closes } else { true }
-}
-
-// If a pick would be accepted, now or once the turn has come, its suite passes `choices_page`'s two
-// tests. A proof doesn't know that the store's pages then miss none. Nothing runs this code.
-pub fn no_pick_is_left_out(
-  edit state: State,
-  student: Str,
-  id: Str,
-  now: Moment,
-  later: Moment,
-) -> ProofOnly<Bool> fails nothing {
-  proved require now <= later
-  claim result
-
-  beds = beds_to_fill(state, student, now) catch _ { none }
-  is_offered =
-    beds is some(size) and state.suites.get(id) is some(suite) and is_choice(state, id, suite, size)
-  _ = picks.take_suite(edit state, student, id, later) catch _ { return proof_only(true) }
-  proof_only(is_offered)
 }
 
 // As a parameter, an `Id` that doesn't fit would get 404. The body is read after it's checked.
