@@ -19,6 +19,10 @@ pub fn bearer(name: Str, token: Str) -> TestClient {
   as_user(name).with_header("authorization", "Bearer {token}")
 }
 
+pub fn with_key(client: TestClient, key: Str) -> TestClient {
+  client.with_header("idempotency-key", key)
+}
+
 pub fn staff() -> TestClient { bearer("sam", staff_token) }
 pub fn coordinator() -> TestClient { bearer("cleo", coordinator_token) }
 
@@ -108,6 +112,26 @@ pub fn draw_lottery() {
   expect staff().post("/lottery", "").status() == 201
 }
 
+pub fn enter_suites() {
+  for id in ["elm", "oak", "yew"] { expect put_suite(id, 1).status() == 201 }
+  for id in ["birch", "fir"] { expect put_suite(id, 2).status() == 201 }
+}
+
+// Draws the lottery for these students, each in a group of one, and returns them in their order.
+pub fn line_up(ids: [Str]) -> List<TestClient> {
+  students = ids.map(id => enroll(id))
+  for student in students { _ = form_group([student]) }
+  draw_lottery()
+  students.sorted_by(it => it.get("/group").int_at("number"))
+}
+
+// `enter_suites`, and then `line_up` for three.
+pub fn three_in_line() -> (TestClient, TestClient, TestClient) {
+  enter_suites()
+  [first, second, third] = line_up(["a", "b", "c"]) else panic("there are three")
+  (first, second, third)
+}
+
 pub fn choose(member: TestClient, suite: Str) -> Reply {
   member.post("/group/pick", json.object().put("suite", suite).finish())
 }
@@ -165,6 +189,10 @@ pub const ann_and_bo = "ann elm oak, bo oak elm"
 pub const all_three = "ann elm oak, bo oak yew, cy yew elm"
 
 pub fn consent(student: TestClient, swap: Str) -> Reply { student.post("/swaps/{swap}/agree", "") }
+
+pub fn back_out(student: TestClient, swap: Str) -> Reply {
+  student.post("/swaps/{swap}/decline", "")
+}
 
 pub fn suites_of(students: [TestClient]) -> Text {
   students.map(student => student.get("/group").text_at("suite")).join(" ")

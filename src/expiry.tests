@@ -1,8 +1,8 @@
 import tasks
 import server/scenarios { TestClient, kill, power_loss, set_disk_fault, start, wait }
 import ./campus {
-  all_three, ann_and_bo, consent, get_once_mended, go_to, march, offer, outcome, put_schedule,
-  suites_of, three_singles, usual_schedule, with_server,
+  all_three, ann_and_bo, back_out, consent, get_once_mended, go_to, march, offer, outcome,
+  put_schedule, suites_of, three_singles, usual_schedule, with_server,
 }
 import ./schedule { Schedule }
 
@@ -16,24 +16,20 @@ fn status_of(student: TestClient, swap: Str) -> Text {
   student.get("/swaps/{swap}").text_at("status")
 }
 
-fn back_out(student: TestClient, swap: Str) -> Text {
-  outcome(student.post("/swaps/{swap}/decline", ""))
-}
-
 test "an expired swap stays so after an extension and a restart, and can be proposed afresh" {
   with_server(() => {
     (ann, bo, _) = three_singles()
     first = offer(ann, ann_and_bo).text_at("id")
     go_to(march(9))
     expect outcome(consent(bo, first)) == "409 swap_ended"
-    expect back_out(ann, first) == "409 swap_ended"
+    expect outcome(back_out(ann, first)) == "409 swap_ended"
 
     set_closes(march(11))
     kill()
     start([])
     expect status_of(ann, first) == "expired" and status_of(bo, first) == "expired"
     expect outcome(consent(bo, first)) == "409 swap_ended"
-    expect back_out(ann, first) == "409 swap_ended"
+    expect outcome(back_out(ann, first)) == "409 swap_ended"
     expect suites_of([ann]) == "elm"
 
     expect consent(bo, offer(ann, ann_and_bo).text_at("id")).text_at("status") == "done"
@@ -95,7 +91,7 @@ test "a swap that was seen to have expired stays so if the power fails and the c
       :shown => expect status_of(ann, id) == "expired"
       :listed => expect ann.get("/swaps").text_at("items.0.status") == "expired"
       :refused_consent => expect outcome(consent(bo, id)) == "409 swap_ended"
-      :refused_decline => expect back_out(ann, id) == "409 swap_ended"
+      :refused_decline => expect outcome(back_out(ann, id)) == "409 swap_ended"
     }
 
     power_loss()

@@ -2,29 +2,22 @@ import json
 import tasks
 import server/scenarios { TestClient, kill, power_loss, set_disk_fault, start, wait }
 import ./campus {
-  choose, consent, coordinator, draw_lottery, enroll, form_group, get_once_mended, go_to, join,
-  march, offer, outcome, put_schedule, put_suite, send_invitation, staff, usual_schedule, wish,
-  with_server,
+  choose, consent, coordinator, draw_lottery, enroll, enter_suites, form_group, get_once_mended,
+  go_to, join, march, offer, outcome, put_schedule, put_suite, send_invitation, staff,
+  three_in_line, usual_schedule, wish, with_key, with_server,
 }
 import ./schedule { Schedule }
 
 with scenarios
 
-fn enter_suites() {
-  for id in ["elm", "oak", "yew"] { expect put_suite(id, 1).status() == 201 }
-  expect put_suite("ash", 1, accessible: true).status() == 201
-  expect put_suite("birch", 2).status() == 201
-}
+fn enter_ash() { expect put_suite("ash", 1, accessible: true).status() == 201 }
 
-// Draws the lottery for three groups of one, and returns them in their order.
-fn three_in_line(cutoff: Moment = march(10)) -> (TestClient, TestClient, TestClient) {
-  enter_suites()
-  students = [enroll("a"), enroll("b"), enroll("c")]
-  for student in students { _ = form_group([student]) }
-  draw_lottery()
+// `three_in_line`, with the accessible single ash as well.
+fn three_and_ash(cutoff: Moment = march(10)) -> (TestClient, TestClient, TestClient) {
+  students = three_in_line()
+  enter_ash()
   expect put_schedule(Schedule { ..usual_schedule(), accessible_cutoff: cutoff }).status() == 200
-  [ann, bo, cy] = students.sorted_by(it => it.get("/group").int_at("number")) else panic("three")
-  (ann, bo, cy)
+  students
 }
 
 fn start_of(turn: Int) -> Moment { march(3) + 10m * (turn - 1) }
@@ -58,15 +51,15 @@ fn statuses_for_staff() -> Text {
 
 test "each list takes its best suite when its turn starts" {
   with_server(() => {
-    (ann, bo, cy) = three_in_line()
+    (ann, bo, cy) = three_and_ash()
     leave_list(ann, "oak elm")
     leave_list(bo, "oak birch yew elm")
     leave_list(cy, "oak", or_any: true)
     expect results([ann, bo, cy]) == "waiting, waiting, waiting"
-    expect vacancies() == "ash birch elm oak yew"
+    expect vacancies() == "ash birch elm fir oak yew"
 
     go_to(start_of(1))
-    expect vacancies() == "ash birch elm yew"
+    expect vacancies() == "ash birch elm fir yew"
     expect results([ann, bo]) == "granted oak, waiting"
     expect outcome(choose(ann, "elm")) == "409 already_housed"
 
@@ -79,7 +72,7 @@ test "each list takes its best suite when its turn starts" {
 test "a list follows its turn when staff move it, and runs with no request" {
   picking_opens = march(3) + each(-1h, 1h)
   with_server(() => {
-    (ann, _, _) = three_in_line()
+    (ann, _, _) = three_and_ash()
     leave_list(ann, "oak")
     expect put_schedule(Schedule { ..usual_schedule(), picking_opens }).status() == 200
     go_to(picking_opens - 2s)
@@ -98,7 +91,7 @@ type Twist = still_approved | withdrawn | early_cutoff
 test "a list wins an accessible suite only if its group could pick that at its turn" {
   twist = each(Twist.all)
   with_server(() => {
-    (ann, bo, _) = three_in_line(if twist is :early_cutoff { march(3) } else { march(10) })
+    (ann, bo, _) = three_and_ash(if twist is :early_cutoff { march(3) } else { march(10) })
     expect coordinator().put("/approvals/{bo.name}", "").status() == 204
     leave_list(ann, "ash elm")
     leave_list(bo, "ash oak")
@@ -120,6 +113,7 @@ test "a list goes by the group and the suites as they are at its turn" {
   dee_leaves = each(false, true)
   with_server(() => {
     enter_suites()
+    enter_ash()
     (dee, eve, flo) = (enroll("dee"), enroll("eve"), enroll("flo"))
     group = form_group([dee])
     leave_list(dee, "elm")
@@ -165,7 +159,7 @@ test "a suite that's removed and entered again counts as it is at the turn" {
 
 test "late groups' lists run in the order that the groups were started" {
   with_server(() => {
-    _ = three_in_line()
+    _ = three_and_ash()
     (dee, eve, flo) = (enroll("dee"), enroll("eve"), enroll("flo"))
     _ = (form_group([eve]), form_group([dee]))
     leave_list(dee, "elm oak")
@@ -186,7 +180,7 @@ test "late groups' lists run in the order that the groups were started" {
 test "with or_any, a list takes the first vacant suite that isn't accessible, and runs only once" {
   ann_clears = each(false, true)
   with_server(() => {
-    (ann, bo, cy) = three_in_line(cutoff: march(2))
+    (ann, bo, cy) = three_and_ash(cutoff: march(2))
     expect staff().delete("/suites/yew").status() == 204
     for student in [ann, bo, cy] { leave_list(student, "", or_any: true) }
     if ann_clears {
@@ -203,16 +197,16 @@ test "with or_any, a list takes the first vacant suite that isn't accessible, an
     expect results([ann, bo, cy]) == expected
     expect put_suite("yew", 1).status() == 201
     wait(2s)
-    expect vacancies() == "ash birch yew"
+    expect vacancies() == "ash birch fir yew"
     kill()
     start([])
-    expect results([ann, bo, cy]) == expected and vacancies() == "ash birch yew"
+    expect results([ann, bo, cy]) == expected and vacancies() == "ash birch fir yew"
   })
 }
 
 test "an overdue pick can't get ahead of a list whose turn has started" {
   with_server(() => {
-    (ann, bo, _) = three_in_line()
+    (ann, bo, _) = three_and_ash()
     leave_list(bo, "oak")
     go_to(start_of(2))
     expect outcome(choose(ann, "oak")) == "409 suite_taken"
@@ -222,7 +216,7 @@ test "an overdue pick can't get ahead of a list whose turn has started" {
 
 test "a group whose list is unmet picks by hand" {
   with_server(() => {
-    (ann, bo, _) = three_in_line()
+    (ann, bo, _) = three_and_ash()
     leave_list(bo, "oak")
     go_to(start_of(2) - 1s)
     expect outcome(choose(ann, "oak")) == "200"
@@ -236,7 +230,7 @@ test "a group whose list is unmet picks by hand" {
 
 test "after an outage, each list is judged as of its own turn" {
   with_server(() => {
-    (ann, bo, cy) = three_in_line(cutoff: march(3) + 15m)
+    (ann, bo, cy) = three_and_ash(cutoff: march(3) + 15m)
     for student in [ann, bo, cy] { leave_list(student, "ash oak elm") }
     kill()
     go_to(march(10))
@@ -251,7 +245,7 @@ test "after an outage, each list is judged as of its own turn" {
 
 test "a suite that an overdue list wins can be offered in a swap at once" {
   with_server(() => {
-    (ann, bo, _) = three_in_line()
+    (ann, bo, _) = three_and_ash()
     for student in [ann, bo] { leave_list(student, "elm oak") }
     go_to(march(4))
     swap = offer(ann, "{ann.name} elm oak, {bo.name} oak elm").text_at("id")
@@ -264,7 +258,7 @@ type Rival = pick | late_pick | leaving | removal | resizing | withdrawal | resc
 
 test "no request gets ahead of a list, though several come as its turn starts" {
   with_server(() => {
-    (ann, _, _) = three_in_line()
+    (ann, _, _) = three_and_ash()
     (dee, eve, flo) = (enroll("dee"), enroll("eve"), enroll("flo"))
     for student in [flo, eve, dee] { _ = form_group([student]) }
     expect coordinator().put("/approvals/dee", "").status() == 204
@@ -287,7 +281,7 @@ test "no request gets ahead of a list, though several come as its turn starts" {
 
 test "a list that's still on its way to the disk when its turn starts goes ahead of a pick" {
   with_server(() => {
-    (ann, bo, _) = three_in_line()
+    (ann, bo, _) = three_and_ash()
     go_to(start_of(2) - 1s)
     set_disk_fault(:slow(3s))
     (_, picked) = tasks.all(
@@ -304,10 +298,10 @@ test "a list that's still on its way to the disk when its turn starts goes ahead
 
 test "a write that waited for a list is done once, however often its key is sent" {
   with_server(() => {
-    (ann, bo, _) = three_in_line()
+    (ann, bo, _) = three_and_ash()
     leave_list(bo, "oak")
     go_to(start_of(2))
-    keyed = ann.with_header("idempotency-key", "pick")
+    keyed = with_key(ann, "pick")
     for _ in 0..2 { expect choose(keyed, "elm").text_at("suite") == "elm" }
   })
 }
@@ -317,12 +311,12 @@ type Sighting = read | vacancy | refusal
 test "a list's result that was seen stands if the power fails and the clock goes back" {
   sighting = each(Sighting.all)
   with_server(() => {
-    (ann, bo, cy) = three_in_line()
+    (ann, bo, cy) = three_and_ash()
     for student in [bo, cy] { leave_list(student, "oak") }
     go_to(start_of(3))
     match sighting {
       :read => expect results([cy]) == "unmet"
-      :vacancy => expect vacancies() == "ash birch elm yew"
+      :vacancy => expect vacancies() == "ash birch elm fir yew"
       :refusal => expect outcome(choose(ann, "oak")) == "409 suite_taken"
     }
 
@@ -337,7 +331,7 @@ test "a list's result that was seen stands if the power fails and the clock goes
 test "while a list's result can't be saved, nothing shows it or gets ahead of it" {
   set_time_limit(120s)
   with_server(() => {
-    (ann, bo, _) = three_in_line()
+    (ann, bo, _) = three_and_ash()
     leave_list(bo, "oak")
     set_disk_fault(:full)
     go_to(start_of(2))
@@ -354,7 +348,7 @@ test "a list that's due is saved soon after a long fault of the disk, with nobod
   set_time_limit(120s)
   lasts = each(66s, 5m)
   with_server(() => {
-    (ann, _, _) = three_in_line()
+    (ann, _, _) = three_and_ash()
     leave_list(ann, "elm")
     go_to(start_of(1) - 1s)
     set_disk_fault(:full)

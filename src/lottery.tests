@@ -2,7 +2,7 @@ import tasks
 import time
 import server/scenarios { kill, start }
 import ./campus {
-  enroll, form_group, go_to, join, march, outcome, put_schedule, send_invitation, staff,
+  enroll, form_group, go_to, join, line_up, march, outcome, put_schedule, send_invitation, staff,
   usual_schedule, wish, with_server,
 }
 import ./schedule { Schedule }
@@ -94,10 +94,7 @@ test "a group with a number can shrink but not grow, and one formed later goes l
 
 test "a group that everyone leaves keeps its turn, which still has to fit" {
   with_server(() => {
-    students = [enroll("ann"), enroll("bo")]
-    for student in students { _ = form_group([student]) }
-    campus.draw_lottery()
-    [first, second] = students.sorted_by(it => it.get("/group").int_at("number")) else panic("two")
+    [first, second] = line_up(["ann", "bo"]) else panic("there are two")
     expect wish(first, "", or_any: true).status() == 200 and first.delete("/group").status() == 204
     expect first.get("/lottery").int_at("turns") == 2
     stayed = second.get("/group")

@@ -1,26 +1,17 @@
 import tasks
-import server/scenarios { TestClient }
+import server/scenarios
 import ./campus {
-  choose, coordinator, draw_lottery, enroll, form_group, go_to, join, march, outcome, put_suite,
-  put_schedule, send_invitation, staff, usual_schedule, with_server,
+  choose, coordinator, draw_lottery, enroll, enter_suites, form_group, go_to, join, line_up, march,
+  outcome, put_schedule, put_suite, send_invitation, staff, three_in_line, usual_schedule,
+  with_server,
 }
 import ./schedule { Schedule }
 
 with scenarios
 
-// Draws the lottery for two groups of one, and returns them in their order.
-fn two_singles() -> List<TestClient> {
-  students = [enroll("ann"), enroll("bo")]
-  for student in students { _ = form_group([student]) }
-  for id in ["elm", "oak"] { expect put_suite(id, 1).status() == 201 }
-  expect outcome(choose(students[0], "elm")) == "409 not_drawn"
-  draw_lottery()
-  students.sorted_by(student => student.get("/group").int_at("number"))
-}
-
 test "a group picks once its turn starts, and one that's late holds nobody up" {
   with_server(() => {
-    [first, second] = two_singles() else panic("there are two")
+    (first, second, _) = three_in_line()
     go_to(march(3) - 1s)
     expect outcome(choose(first, "elm")) == "409 not_your_turn"
     go_to(march(3) + 10m - 1s)
@@ -39,7 +30,8 @@ test "a group picks once its turn starts, and one that's late holds nobody up" {
 
 test "of two groups that pick one suite at once, one gets it" {
   with_server(() => {
-    students = two_singles()
+    enter_suites()
+    students = line_up(["ann", "bo"])
     go_to(march(4))
     outcomes =
       simulate(only: [], () => tasks.map_index(2, i => outcome(choose(students[i], "elm"))))
@@ -113,6 +105,7 @@ test "a pick's refusals come in order" {
     expect put_suite("fir", 2).status() == 201
     expect put_suite("box", 2, accessible: true).status() == 201
     expect outcome(choose(ann, "pine")) == "409 not_drawn"
+    expect outcome(choose(bo, "fir")) == "409 not_drawn"
     draw_lottery()
     expect put_schedule(Schedule { ..usual_schedule(), accessible_cutoff: march(10) }).status()
       == 200

@@ -3,8 +3,8 @@
 import server/scenarios { TestClient, anonymous }
 import server/two_worlds
 import ./campus {
-  choose, consent, coordinator, enroll, form_group, go_to, march, move_in, offer, outcome,
-  put_suite, send_invitation, staff, suites_of, draw_lottery, show_a_list, wish, with_server,
+  back_out, choose, consent, coordinator, draw_lottery, enroll, form_group, go_to, march, move_in,
+  offer, outcome, put_suite, send_invitation, show_a_list, staff, suites_of, wish, with_server,
 }
 
 with scenarios
@@ -89,7 +89,7 @@ test "a whole draw, with picks and swaps that succeed, doesn't show who is appro
     expect suites_of([ann, bo, cy, di]) == "ramp ramp elm oak"
 
     open = offer(ann, "ann ramp oak, di oak ramp").text_at("id")
-    expect di.post("/swaps/{open}/decline", "").status() == 200
+    expect back_out(di, open).status() == 200
     _ = form_group([ed])
     for student in [ann, bo, di, ed] { expect outcome(wish(student, "ramp")) == "409 turn_started" }
   })

@@ -3,16 +3,13 @@
 import json
 import server/scenarios { TestClient, kill, move_clock, start, stored_rows }
 import ./campus {
-  consent, coordinator, enroll, form_group, join, move_in, offer, outcome, send_invitation, staff,
-  suites_of, with_server, ann_and_bo, march, put_schedule, three_singles, usual_schedule,
+  ann_and_bo, back_out, consent, coordinator, enroll, form_group, join, march, move_in, offer,
+  outcome, put_schedule, send_invitation, staff, suites_of, three_singles, usual_schedule, with_key,
+  with_server,
 }
 import ./schedule { Schedule }
 
 with scenarios
-
-fn with_key(client: TestClient, key: Str) -> TestClient {
-  client.with_header("idempotency-key", key)
-}
 
 fn with_longest_ids(count: Size) -> List<TestClient> {
   List.filled_by(count, i => enroll(i.zero_pad(64)))
@@ -82,9 +79,9 @@ test "a retry of a swap between two full suites of eight gets its first reply" {
 test "while there's room, a decline, a new token and a new schedule are each done once" {
   with_server(() => {
     (ann, bo, _) = three_singles()
-    path = "/swaps/{offer(ann, ann_and_bo).text_at("id")}/decline"
-    first = with_key(bo, "decline").post(path, "")
-    expect first.status() == 200 and with_key(bo, "decline").post(path, "").body == first.body
+    swap = offer(ann, ann_and_bo).text_at("id")
+    first = back_out(with_key(bo, "decline"), swap)
+    expect first.status() == 200 and back_out(with_key(bo, "decline"), swap).body == first.body
 
     reissuing = with_key(staff(), "token")
     token = reissuing.post("/students/ann/token", "").text_at("token")

@@ -1,10 +1,10 @@
 import json
 import tasks
-import server/scenarios { TestClient, anonymous, kill, set_disk_fault, start }
+import server/scenarios { anonymous, kill, set_disk_fault, start }
 import ./campus {
-  bearer, choices, choose, coordinator, draw_lottery, enroll, form_group, go_to, join, march,
-  outcome, put_schedule, put_suite, send_invitation, staff, suite_ids, usual_schedule, wish,
-  with_server,
+  bearer, choices, choose, coordinator, enroll, enter_suites, form_group, go_to, join, march,
+  outcome, put_schedule, put_suite, send_invitation, staff, suite_ids, three_in_line,
+  usual_schedule, wish, with_server,
 }
 import ./schedule { Schedule }
 
@@ -98,21 +98,6 @@ test "a page has 100 suites, or up to 200 if that's asked for" {
 }
 
 // ## The suites that a group is offered
-
-fn enter_suites() {
-  for id in ["elm", "oak", "yew"] { expect put_suite(id, 1).status() == 201 }
-  for id in ["birch", "fir"] { expect put_suite(id, 2).status() == 201 }
-}
-
-// Draws the lottery for three groups of one, and returns them in their order.
-fn three_in_line() -> (TestClient, TestClient, TestClient) {
-  enter_suites()
-  students = [enroll("a"), enroll("b"), enroll("c")]
-  for student in students { _ = form_group([student]) }
-  draw_lottery()
-  [ann, bo, cy] = students.sorted_by(it => it.get("/group").int_at("number")) else panic("three")
-  (ann, bo, cy)
-}
 
 test "a group's choices follow its size, with no schedule" {
   with_server(() => {

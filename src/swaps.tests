@@ -1,9 +1,9 @@
 import tasks
 import server/scenarios { set_disk_fault }
 import ./campus {
-  all_three, ann_and_bo, choose, consent, coordinator, draw_lottery, enroll, form_group, put_suite,
-  go_to, march, members, move_in, offer, outcome, suites_of, three_singles, unknown_student,
-  unknown_suite, with_server, wording,
+  all_three, ann_and_bo, back_out, choose, consent, coordinator, draw_lottery, enroll, form_group,
+  go_to, march, members, move_in, offer, outcome, put_suite, suites_of, three_singles,
+  unknown_student, unknown_suite, with_key, with_server, wording,
 }
 
 with scenarios
@@ -15,12 +15,12 @@ test "only those in a swap can see it or answer it" {
     expect bo.get("/swaps").json_at("items.0.agreed") == `["ann"]`
     expect cy.get("/swaps").int_at("items.size") == 0
     expect cy.get("/swaps/{id}").status() == 404
-    expect cy.post("/swaps/{id}/decline", "").status() == 404
+    expect back_out(cy, id).status() == 404
     expect consent(cy, id).status() == 404
 
-    expect bo.post("/swaps/{id}/decline", "").status() == 200
+    expect back_out(bo, id).status() == 200
     expect ann.get("/swaps/{id}").text_at("status") == "declined"
-    expect outcome(ann.post("/swaps/{id}/decline", "")) == "409 swap_ended"
+    expect outcome(back_out(ann, id)) == "409 swap_ended"
   })
 }
 
@@ -86,7 +86,7 @@ test "a student agrees to 10 open swaps at most, and proposes 100 in all" {
     for _ in 0..10 {
       ids = List.filled_by(10, _ => offer(ann, ann_and_bo).text_at("id"))
       expect outcome(offer(ann, ann_and_bo)) == "409 too_many"
-      for id in ids { expect bo.post("/swaps/{id}/decline", "").status() == 200 }
+      for id in ids { expect back_out(bo, id).status() == 200 }
     }
 
     expect outcome(offer(ann, ann_and_bo)) == "409 too_many"
@@ -101,7 +101,7 @@ test "the limit of 10 counts other people's swaps too, once they're agreed to" {
     own = List.filled_by(10, _ => offer(ann, ann_and_bo).text_at("id"))
     expect outcome(consent(ann, from_bo)) == "409 too_many"
 
-    expect ann.post("/swaps/{own[0]}/decline", "").status() == 200
+    expect back_out(ann, own[0]).status() == 200
     expect consent(ann, from_bo).text_at("status") == "open"
     expect outcome(offer(ann, ann_and_bo)) == "409 too_many"
     expect consent(cy, from_bo).text_at("status") == "done"
@@ -125,12 +125,12 @@ test "a change of mind that a full disk can't save is refused, and can be sent a
     (ann, _, _) = three_singles()
     id = offer(ann, ann_and_bo).text_at("id")
     set_disk_fault(:full)
-    expect ann.post("/swaps/{id}/decline", "").status() == 507
+    expect back_out(ann, id).status() == 507
     expect ann.get("/swaps/{id}").text_at("status") == "open"
 
     set_disk_fault(:ok)
     scenarios.wait(1m)
-    expect ann.post("/swaps/{id}/decline", "").text_at("status") == "declined"
+    expect back_out(ann, id).text_at("status") == "declined"
   })
 }
 
@@ -222,10 +222,7 @@ test "a last consent that races with a change of mind moves everyone or nobody" 
     id = offer(ann, ann_and_bo).text_at("id")
     outcomes = simulate(
       only: [],
-      () => tasks.all(
-        () => outcome(consent(bo, id)),
-        () => outcome(ann.post("/swaps/{id}/decline", "")),
-      ),
+      () => tasks.all(() => outcome(consent(bo, id)), () => outcome(back_out(ann, id))),
     )
     ending = (outcomes.0, outcomes.1, suites_of([ann, bo]))
     expect ending == ("200", "409 swap_ended", "oak elm")
@@ -238,7 +235,7 @@ test "whatever fails, a swap moves everyone or nobody, and a retry finishes it" 
   with_server(() => {
     (ann, bo, cy) = three_singles()
     id = offer(ann, all_three).text_at("id")
-    others = [bo, cy].map(student => student.with_header("idempotency-key", "agree"))
+    others = [bo, cy].map(student => with_key(student, "agree"))
     replies = simulate(() => tasks.map_index(2, i => consent(others[i], id)))
 
     is_done = ann.get("/swaps/{id}").text_at("status") == "done"
