@@ -1,7 +1,7 @@
 // What the scenes share. They run the real server on a simulated network, disk and clock.
 import json
 import time
-import server/scenarios { Reply, TestClient, as_user, checkpoint, move_clock, set_disk_fault }
+import server/scenarios { Reply, TestClient, as_user, checkpoint, move_clock }
 import ./main
 import ./schedule { Schedule }
 
@@ -95,15 +95,6 @@ pub fn members(student: TestClient) -> List<Text> {
 }
 
 pub fn go_to(moment: Moment) { move_clock(moment - Moment.from_ms(checkpoint().at)) }
-
-// Mends the disk and at once asks for this, which has to come within 5 seconds.
-pub fn get_once_mended(student: TestClient, path: Str) -> Reply {
-  set_disk_fault(:ok)
-  mended = checkpoint().at
-  reply = student.get(path)
-  expect reply.status() == 200 and checkpoint().at - mended <= 5_000
-  reply
-}
 
 // Sets the usual schedule, and draws as soon as that allows.
 pub fn draw_lottery() {

@@ -1,8 +1,8 @@
 import tasks
 import server/scenarios { TestClient, kill, power_loss, set_disk_fault, start, wait }
 import ./campus {
-  all_three, ann_and_bo, back_out, consent, get_once_mended, go_to, march, offer, outcome,
-  put_schedule, suites_of, three_singles, usual_schedule, with_server,
+  all_three, ann_and_bo, back_out, consent, go_to, march, offer, outcome, put_schedule, suites_of,
+  three_singles, usual_schedule, with_server,
 }
 import ./schedule { Schedule }
 
@@ -137,17 +137,5 @@ test "while an expiry can't be saved, a swap is shown as neither open nor expire
 
     set_disk_fault(:ok)
     expect status_of(ann, id) == "expired"
-  })
-}
-
-test "an expiry is saved soon after a long fault of the disk, with nobody writing" {
-  set_time_limit(120s)
-  with_server(() => {
-    (ann, _, _) = three_singles()
-    id = offer(ann, ann_and_bo).text_at("id")
-    go_to(march(9) - 1s)
-    set_disk_fault(:full)
-    wait(67s)
-    expect get_once_mended(ann, "/swaps/{id}").text_at("status") == "expired"
   })
 }

@@ -2,9 +2,9 @@ import json
 import tasks
 import server/scenarios { TestClient, kill, power_loss, set_disk_fault, start, wait }
 import ./campus {
-  choose, consent, coordinator, draw_lottery, enroll, enter_suites, form_group, get_once_mended,
-  go_to, join, march, offer, outcome, put_schedule, put_suite, send_invitation, staff,
-  three_in_line, usual_schedule, wish, with_key, with_server,
+  choose, consent, coordinator, draw_lottery, enroll, enter_suites, form_group, go_to, join, march,
+  offer, outcome, put_schedule, put_suite, send_invitation, staff, three_in_line, usual_schedule,
+  wish, with_key, with_server,
 }
 import ./schedule { Schedule }
 
@@ -341,19 +341,6 @@ test "while a list's result can't be saved, nothing shows it or gets ahead of it
 
     set_disk_fault(:ok)
     expect results([bo]) == "granted oak"
-  })
-}
-
-test "a list that's due is saved soon after a long fault of the disk, with nobody writing" {
-  set_time_limit(120s)
-  lasts = each(66s, 5m)
-  with_server(() => {
-    (ann, _, _) = three_and_ash()
-    leave_list(ann, "elm")
-    go_to(start_of(1) - 1s)
-    set_disk_fault(:full)
-    wait(1s + lasts)
-    expect get_once_mended(ann, "/group").text_at("suite") == "elm"
   })
 }
 

@@ -1,14 +1,14 @@
 // What the server saves by itself, when a time comes, has to be saved soon after any fault of the
 // disk has ended, with no request to prompt it.
-import server/scenarios { DiskFault, set_disk_fault, wait }
+import server/scenarios { checkpoint, DiskFault, Reply, TestClient, set_disk_fault, wait }
 import ./campus {
-  ann_and_bo, draw_lottery, enroll, form_group, get_once_mended, go_to, march, offer, put_suite,
-  three_singles, wish, with_server,
+  ann_and_bo, draw_lottery, enroll, form_group, go_to, march, offer, put_suite, three_singles, wish,
+  with_server,
 }
+import ./storage { Work }
 
 with scenarios
 
-type Work = list | expiry
 type Seconds = Int where 1 <= it <= 400
 
 // It begins a second before the work is due.
@@ -18,13 +18,20 @@ fn break_disk(due: Moment, fault: DiskFault, lasts: Seconds) {
   wait(1s + Duration.from_seconds(lasts))
 }
 
-test "due work is saved within 5 seconds of a fault's end, however long it lasted" (
-  lasts: Seconds,
-) {
-  set_time_limit(5m)
+// Mends the disk and at once asks for this, which has to come within 5 seconds.
+fn get_once_mended(student: TestClient, path: Str) -> Reply {
+  set_disk_fault(:ok)
+  mended = checkpoint().at
+  reply = student.get(path)
+  expect reply.status() == 200 and checkpoint().at - mended <= 5_000
+  reply
+}
+
+// This tries each kind of work with each kind of fault.
+fn expect_recovery(lasts: Seconds) {
   (work, fault) = (each(Work.all), each(DiskFault.full, DiskFault.error))
   with_server(() => match work {
-    :list => {
+    :lists => {
       ann = enroll("ann")
       _ = form_group([ann])
       expect put_suite("elm", 1).status() == 201 and wish(ann, "elm").status() == 200
@@ -39,4 +46,17 @@ test "due work is saved within 5 seconds of a fault's end, however long it laste
       expect get_once_mended(ann, "/swaps/{id}").text_at("status") == "expired"
     }
   })
+}
+
+test "due work is saved within 5 seconds of a fault's end, however long it lasted" (
+  lasts: Seconds,
+) {
+  set_time_limit(5m)
+  expect_recovery(lasts)
+}
+
+// After faults this long, a task that was left to the library to restart would come back late.
+test "due work is saved within 5 seconds after a fault of 66 seconds or five minutes" {
+  set_time_limit(5m)
+  expect_recovery(each(66, 300))
 }
