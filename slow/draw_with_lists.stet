@@ -1,9 +1,7 @@
-// Draws the largest lottery when every group has a list, which the draw has to put in order. Run it
-// like overdue_lists.stet.
+// Draws the largest lottery when every group has a list, which the draw has to put in order.
+// Run it with `slow/run.sh draw_with_lists`.
 import tasks
-import /test/driver {
-  enroll, leave_list, Lottery, Made, post, set_schedule, staff_token, start, stop,
-}
+import /test/driver { draw_lottery, enroll, leave_list, set_schedule, start, start_group, stop }
 
 const students = 50_000
 
@@ -11,11 +9,11 @@ fn main() {
   server = start("data")
   _ = tasks.map_index(students, max_tasks: 64, i => {
     token = enroll(i)
-    _ = post<Made>(token, "/group")
+    _ = start_group(token)
     leave_list(token, [])
   })
 
   set_schedule(Clock.now() + 30m, students)
-  if post<Lottery>(staff_token, "/lottery").turns != students { panic("a group has no turn") }
+  if draw_lottery() != students { panic("a group has no turn") }
   stop(server)
 }

@@ -1,11 +1,11 @@
 // With the built server's memory full, each kind of write that still goes through is sent thousands
 // of times with new keys. After each flood, every write that has to work does, with or without a
 // key.
-import exec
 import tasks
 import ./driver {
-  enroll, enroll_until_full, fill_with_swaps, house_alone, Made, new_key, open_swaps, post,
-  propose_ring, schedule, send, staff_token, start, stop, student_id, token_in, with_status,
+  decline, enroll, enroll_until_full, fill_with_swaps, house_alone, new_key, open_swaps, propose,
+  reissue_token, replace_token, ring, send, set_schedule_with, start, start_group, stop,
+  with_status,
 }
 
 // That many keys take more than all the memory that's held back for when it's full.
@@ -26,40 +26,29 @@ fn open_swaps_of(pair: Int) -> List<OpenSwap> {
   tokens = [house_alone(first), house_alone(first + 1)]
   List.filled_by(20, i => OpenSwap {
     proposer: tokens[i % 2],
-    id: propose_ring(tokens[i % 2], first, 2),
+    id: propose(tokens[i % 2], ring(first, 2)),
   })
 }
 
-fn replace_token(token: Str, key: Text?) -> Text { token_in(send(token, "POST", "/me/token", key)) }
-
-fn reissue_token(student: Int, key: Text?) -> Text {
-  token_in(send(staff_token, "POST", "/students/{student_id(student)}/token", key))
-}
-
 fn extend_closes(picking_opens: Moment, key: Text?) {
-  extended = schedule(picking_opens, 1, closes_after: Clock.now() + 24h - picking_opens)
-  _ = with_status(200, send(staff_token, "PUT", "/schedule", key, extended))
-}
-
-fn decline(swap: OpenSwap, key: Text?) {
-  _ = with_status(200, send(swap.proposer, "POST", "/swaps/{swap.id}/decline", key))
+  set_schedule_with(key, picking_opens, 1, closes_after: Clock.now() + 24h - picking_opens)
 }
 
 // Leaving may be refused for want of room.
 fn try_to_leave(token: Str) {
-  reply = send(token, "DELETE", "/group", new_key())
+  reply = send(token, "DELETE", "/group", key: new_key())
   if reply.status != 507 { _ = with_status(204, reply) }
 }
 
 fn main() {
   // With under eight times what its code takes, a full server may give any request a 503.
-  server = start("data", [exec.Variable { name: "STET_MEMORY", value: "96M" }])
+  server = start("data", memory: "96M")
   picking_opens = open_swaps()
   var swaps = tasks.map_index(pairs, max_tasks: senders, i => open_swaps_of(i)).flat_map(it => it)
   first_loner = ring_size + 2 * pairs
   var loners = tasks.map_index(flood_size, max_tasks: senders, i => {
     token = enroll(first_loner + i)
-    _ = post<Made>(token, "/group")
+    _ = start_group(token)
     token
   })
 
@@ -75,7 +64,7 @@ fn main() {
         :reissued_tokens => return reissue_token(first_loner + i, new_key())
         :schedules => extend_closes(picking_opens, new_key())
         :leaving => try_to_leave(loners[i])
-        :declines => decline(swaps[i], new_key())
+        :declines => _ = decline(swaps[i].proposer, swaps[i].id, new_key())
       }
 
       copy loners[i]
@@ -85,7 +74,8 @@ fn main() {
       keys = List.filled_by(4, _ => if is_keyed { some(new_key()) } else { none })
       _ = replace_token(reissue_token(bystander, keys[0]), keys[1])
       extend_closes(picking_opens, keys[2])
-      decline(swaps.pop() else panic("the last pair has enough"), keys[3])
+      swap = swaps.pop() else panic("the last pair has enough")
+      _ = decline(swap.proposer, swap.id, keys[3])
     }
   }
 

@@ -1,8 +1,9 @@
 // Has the built server expire more swaps than one change could rewrite, and then extends `closes`.
 // The 5,000 swaps take about 100 MB, and a change may write 64 MiB.
-import exec
 import tasks
-import ./driver { expect_status, house_alone, open_swaps, propose_ring, set_schedule, start, stop }
+import ./driver {
+  expect_swap, house_alone, kill, open_swaps, propose, ring, set_schedule, start, stop,
+}
 
 const movers = 100
 
@@ -12,16 +13,16 @@ fn main() {
   tokens = tasks.map_index(5 * movers, max_tasks: 64, i => house_alone(i))
   swaps = tasks.map_index(10 * tokens.size, max_tasks: 16, i => {
     proposer = i % tokens.size
-    propose_ring(tokens[proposer], proposer - proposer % movers, movers)
+    propose(tokens[proposer], ring(proposer - proposer % movers, movers))
   })
 
   set_schedule(picking_opens, 1, closes_after: 2s)
   set_schedule(picking_opens, 1)
-  _ = exec.stop(server, :kill, 0s)
+  kill(server)
   server = start("data")
   for i, token in tokens {
-    expect_status(token, swaps[i], "expired")
-    _ = propose_ring(token, i - i % movers, movers)
+    expect_swap(token, swaps[i], "expired")
+    _ = propose(token, ring(i - i % movers, movers))
   }
 
   stop(server)
