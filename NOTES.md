@@ -7,10 +7,10 @@
 4. The lottery is drawn once, every order is equally likely, and my group's number never changes.
 5. My group's turn doesn't move once picking has opened. After the draw, `picking_opens` and `turn_seconds` can change only while the old and the new `picking_opens` are both still to come, and never while any group has a suite or a list that has run, whatever the clock says.
 6. I never have two beds, and nobody is given mine.
-7. My group takes a suite only once its turn has come, and only a vacant one that it fills exactly. It does so only by a member's pick, or from a list that someone set while they were a member.
+7. My group takes a suite only once its turn has come, and only a vacant one that it fills exactly. It does so only by a member's pick, or from a wish list that someone set while they were a member.
 8. Until the cutoff, a suite with an accessible room goes only to a group with an approved member, whether by a pick or by a swap.
 9. `GET /group/suites` offers every suite that my group could pick, on one page or another, and never one that's taken or that we wouldn't fill exactly. Looking changes nothing, and holds no suite.
-10. Our list gets us its best suite that we could have picked when our turn started, however requests overlap and whether or not the server was up.
+10. Our wish list gets us its best suite that we could have picked when our turn started, however requests overlap and whether or not the server was up.
 11. Our waiting list ends when its author leaves.
 12. A swap moves all of us or none of us, and only once each of us has agreed to it.
 13. Once I've been shown that a swap has expired, it never moves anyone.
@@ -42,7 +42,7 @@
 - Inviting someone again renews their invitation. One that has ended doesn't count toward the group's limit.
 - Each page of `GET /group/suites` goes by the group, the suites and the time as they are when it's answered. So a request that waits for a due list until `closes` gets no items. A bad `?limit=` gets 400 before 404 `no_group`.
 
-### Lists
+### Wish lists
 - A list that has run, or whose group has a suite, can't be replaced or cleared even if the clock is set back. That gets 409 `turn_started`.
 - A list names suites by id, so one that staff remove and enter again counts as it is at the turn. Naming something that can't be an id gets 400, as in a pick.
 - Data from before rule 11 may have a waiting list whose author has left. It still runs, unless they rejoin and leave again.

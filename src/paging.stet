@@ -1,4 +1,4 @@
-// How a list is asked for and sent: `?from=` is the `next` of the page before.
+// How a page of items is asked for and sent: `?from=` is the `next` of the page before.
 import json { Json }
 import server/http
 import server/store
