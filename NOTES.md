@@ -68,6 +68,6 @@ Sizes and vacancies are public, and a vacancy shows at once. So the owner accept
 - **Staff** aren't told by `unmet` what was asked for, or why it was passed over. But if `waiting` turns to `none` as a member leaves, they can tell who set the list.
 
 ### Limits
-- Ids have 1 to 64 lower-case letters, digits, hyphens or underscores, and names up to 200 bytes. Entering a suite with any other id gets 400, as enrolling a student does. Elsewhere in a path, one gets 404. A turn lasts from a second to a week.
+- Ids have 1 to 64 lower-case letters, digits, hyphens or underscores, and names up to 200 bytes. Entering a suite with any other id gets 400, as enrolling a student does, and elsewhere in a path, one gets 404. The server library refuses a few first: one that makes the path ambiguous, such as `..`, gets 400 `odd_path`, and the character U+FFFD by itself gets 404. A turn lasts from a second to a week.
 - A draw has up to 50,000 students. A suite or a group holds up to 50, and a group has up to 100 invitations out. A swap moves up to 100. A student proposes up to 100 swaps in all, and can have agreed to 10 open ones at a time. A last consent doesn't count, since it ends its swap.
 - An `Idempotency-Key` counts toward its caller's 10,000 from when its write is saved until a moment over a day later. A refused write uses none, and nor does one whose key there was no room to keep.

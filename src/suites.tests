@@ -4,7 +4,7 @@ import server/scenarios { anonymous, kill, set_disk_fault, start }
 import ./campus {
   bearer, choices, choose, coordinator, enroll, enter_suites, form_group, go_to, join, march,
   outcome, put_schedule, put_suite, send_invitation, staff, suite_ids, three_in_line,
-  usual_schedule, wish, with_server,
+  usual_schedule, wish, with_server, wording,
 }
 import ./schedule { Schedule }
 
@@ -45,11 +45,28 @@ test "entering a suite with a bad id says what an id must be" {
   })
 }
 
-// Any other path isn't one of a suite, or is refused before it reaches a route.
+test "the library refuses a few ids of suites in its own words" {
+  with_server(() => {
+    expect wording(put_suite("%EF%BF%BD", 1)) == "404 not_found: id: it wasn't found"
+    for id in [".%5C", "a%3B.."] { expect outcome(put_suite(id, 1)) == "400 odd_path" }
+    for id in ["elm%EF%BF%BD", "a.%5C", "a%3Bb"] {
+      expect outcome(put_suite(id, 1)) == "400 bad_request"
+    }
+
+    expect suite_ids(staff().get("/suites")) == ""
+  })
+}
+
+// The library looks for . and .. between backslashes and semicolons too.
+fn has_dot_segment(id: Str) -> Bool {
+  id.replace(";", "\\").split('\\').any(piece => piece == "." or piece == "..")
+}
+
+// Any other path isn't one of a suite, or is refused before it reaches the handler.
 type Segment = Text
   where 1 <= it.size <= 100
-    and it != "."
-    and it != ".."
+    and not has_dot_segment(it)
+    and it != "\u{FFFD}"
     and it.bytes.all(byte => byte >= ' ' and byte != 127 and byte != '/')
 
 test "a suite's id is judged as a student's is, in the same words" (id: Segment, is_named: Bool) {
